@@ -8,4 +8,5 @@ pub module
 import graph
 import parallel
 
-part src/network
+part src/network, src/signatures
+part proofs/signatures

@@ -17,6 +17,9 @@ Problem is Shown {
   }
 }
 
+// A route has fewer than 2^30 links, and each of them takes less than 2^32.
+pub type TravelTime = Int where 0 <= it <= 1 << 62
+
 // The table's mark for "no route". An optional would double the table's size.
 const no_route = -1
 
@@ -78,9 +81,19 @@ pub fn Network.is_site(self, node: Int) -> Bool {
 }
 
 // How long a signal takes by the quickest route, or none if it never gets there.
-pub fn Network.travel_time(self, origin: Int, site: Int) -> Int? {
+pub fn Network.travel_time(self, origin: Int, site: Int) -> TravelTime? {
   require 0 <= origin < @node_count, @is_site(site)
+  claim result == @time(origin, site)
 
   time = @times[site][origin]
   if time == no_route { none } else { time }
+}
+
+// The same as travel_time, for claims, which need an answer for any two numbers.
+pub spec fn Network.time(self, origin: Int, site: Int) -> TravelTime? {
+  if 0 <= site < @times.size and 0 <= origin < @times[site].size {
+    TravelTime.of(@times[site][origin])
+  } else {
+    none
+  }
 }

@@ -1,0 +1,164 @@
+// Which nodes a set of sensors can tell apart. A node's signature is what those sensors would
+// learn of an event there, if their readings were exact.
+
+part of locating
+
+// Whether you'll know when an event started. If you will, each sensor gives a travel time. If you
+// won't, only the differences between arrival times say anything.
+pub type StartTime = known | unknown
+
+// Whether events at the nodes a and b have the same signature.
+pub spec fn Network.look_alike(self, sensors: [Int], start: StartTime, a: Int, b: Int) -> Bool {
+  match start {
+    :known => every s in sensors { @time(a, s) == @time(b, s) }
+    :unknown => @are_heard_alike(sensors, a, b) and @have_same_gaps(sensors, a, b)
+  }
+}
+
+spec fn Network.are_heard_alike(self, sensors: [Int], a: Int, b: Int) -> Bool {
+  every s in sensors { (@time(a, s) is none) == (@time(b, s) is none) }
+}
+
+spec fn Network.have_same_gaps(self, sensors: [Int], a: Int, b: Int) -> Bool {
+  every s in sensors {
+    every t in sensors {
+      if @time(a, s) is some(a_to_s) and @time(a, t) is some(a_to_t) {
+        if @time(b, s) is some(b_to_s) and @time(b, t) is some(b_to_t) {
+          a_to_s - a_to_t == b_to_s - b_to_t
+        }
+      }
+    }
+  }
+}
+
+// Whether every node has a distinct signature.
+pub spec fn Network.all_differ(self, sensors: [Int], start: StartTime) -> Bool {
+  every a in 0..@node_count {
+    every b in 0..a { not @look_alike(sensors, start, a, b) }
+  }
+}
+
+// Whether two nodes share a group exactly when they look alike, and there are no groups if none do.
+pub spec fn Network.lists_look_alikes(
+  self,
+  sensors: [Int],
+  start: StartTime,
+  groups: [List<Int>],
+) -> Bool {
+  groups.is_empty() == @all_differ(sensors, start) and every a in 0..@node_count {
+    every b in 0..a {
+      @look_alike(sensors, start, a, b) == any group in groups { group.has(a) and group.has(b) }
+    }
+  }
+}
+
+// The groups of two or more nodes that these sensors can't tell apart. Each group is in ascending
+// order, and the groups are in the order of their first nodes.
+pub fn Network.look_alikes(self, sensors: [Int], start: StartTime) -> List<List<Int>>
+    fails Problem {
+  claim succeeds == every sensor in sensors { @is_site(sensor) }
+  claim if succeeds { @lists_look_alikes(sensors, start, result) }
+
+  for sensor in sensors {
+    if not @is_site(sensor) { fail :not_a_site(sensor) }
+  }
+
+  @signatures(sensors, start).groups()
+}
+
+// A node's signature, in a form whose size doesn't grow with the number of sensors.
+type Signature {
+  // The lowest node that looks like this one.
+  label: Int,
+  // The travel time to the first sensor that hears this node, if any does. When the start is
+  // unknown, the other sensors' times are measured from this one.
+  reference: TravelTime?,
+}
+
+type Signatures { start: StartTime, nodes: List<Signature> }
+
+// With no sensors, all nodes look alike.
+fn Signatures.new(node_count: Size, start: StartTime) -> Signatures {
+  Signatures { start, nodes: List.filled(node_count, Signature { label: 0, reference: none }) }
+}
+
+fn Network.signatures(self, sensors: [Int], start: StartTime) -> Signatures {
+  claim result.start == start and @has_signatures(sensors, result)
+
+  var signatures = Signatures.new(@node_count, start)
+  for at, sensor in sensors {
+    invariant signatures.start == start and @has_signatures(sensors[..at], signatures)
+
+    spec before = signatures
+    signatures = signatures.with_sensor(self, sensor)
+    proof sensor_keeps_signatures(self, sensors[..at], sensor, before, signatures)
+    prove sensors[..at + 1] == sensors[..at] + [sensor]
+  }
+
+  signatures
+}
+
+// What a sensor at this travel time from a node adds to its signature. Two nodes that looked alike
+// still do exactly when their clues are equal.
+fn Signature.clue(self, start: StartTime, travel_time: TravelTime?) -> Int? {
+  time = try travel_time
+  match start {
+    :known => time
+    :unknown => time - (@reference else time)
+  }
+}
+
+fn Signatures.with_sensor(self, network: Network, sensor: Int) -> Signatures {
+  claim is_split_by(network, sensor, self, result)
+
+  var labels = Map<(Int, Int?), Int>(), nodes = List<Signature>()
+  for node, signature in @nodes {
+    invariant nodes.size == node
+    invariant every a in 0..node {
+      nodes[a].reference == (@nodes[a].reference else network.time(a, sensor))
+        and labels.get(@nodes[a].key(@start, network.time(a, sensor))) == nodes[a].label
+    }
+
+    invariant every key, first in labels {
+      0 <= first < node and key == @nodes[first].key(@start, network.time(first, sensor))
+    }
+
+    time = network.travel_time(node, sensor)
+    label = labels.get_or_insert((signature.label, signature.clue(@start, time)), node)
+    nodes.push(Signature { label, reference: signature.reference else time })
+  }
+
+  Signatures { start: @start, nodes }
+}
+
+// The nodes of each signature that more than one node has.
+fn Signatures.groups(self) -> List<List<Int>> {
+  claim every a in 0..@nodes.size {
+    every b in 0..a {
+      (@nodes[a].label == @nodes[b].label) == any group in result { group.has(a) and group.has(b) }
+    }
+  }
+
+  claim every group in result {
+    group.size > 1
+      and 0 <= group[0] < group[1] < @nodes.size
+      and @nodes[group[0]].label == @nodes[group[1]].label
+  }
+
+  var by_label = List.filled(@nodes.size, List<Int>())
+  for node, signature in @nodes {
+    invariant by_label.size == @nodes.size
+    invariant every a in 0..node {
+      0 <= @nodes[a].label < by_label.size and by_label[@nodes[a].label].has(a)
+    }
+
+    invariant every label, group in by_label {
+      (group.size < 2 or group[0] < group[1])
+        and every a in group { 0 <= a < node and @nodes[a].label == label }
+    }
+
+    by_label[signature.label].push(node)
+  }
+
+  by_label.filter(group => group.size > 1)
+}
