@@ -16,3 +16,38 @@ pub fn look_alikes(network: Network, sensors: [Int], start: StartTime) -> List<L
     .values()
     .filter(group => group.size > 1)
 }
+
+fn alike_pairs(network: Network, sensors: [Int], start: StartTime, among: [Int]) -> Int {
+  signatures = among.map(node => signature(network, sensors, start, node))
+  var pairs = 0
+  for at, one in signatures { pairs += signatures[..at].count(other => other == one) }
+  pairs
+}
+
+// The greedy picks, before any are dropped.
+pub fn picks(network: Network, start: StartTime) -> List<Int> {
+  all = nodes(network.node_count)
+  var sensors = List<Int>()
+  loop {
+    pairs = alike_pairs(network, sensors, start, all)
+    if pairs == alike_pairs(network, network.sites, start, all) { return sensors }
+    best = network.sites.sorted_by(site => alike_pairs(network, sensors + [site], start, all))[0]
+    if alike_pairs(network, sensors + [best], start, all) < pairs {
+      sensors.push(best)
+    } else {
+      unheard = all.filter(node => sensors.all(s => network.travel_time(node, s) is none))
+      sensors.push(network.sites.sorted_by(s => alike_pairs(network, [s], :known, unheard))[0])
+    }
+  }
+}
+
+pub fn placed_sensors(network: Network, start: StartTime) -> List<Int> {
+  picked = picks(network, start)
+  var sensors = copy picked
+  for sensor in picked {
+    rest = sensors.filter(other => other != sensor)
+    if look_alikes(network, rest, start) == look_alikes(network, sensors, start) { sensors = rest }
+  }
+
+  sensors
+}

@@ -1,0 +1,100 @@
+// Choosing the sensors: a greedy search, and then a pass that drops those it no longer needs.
+
+part of locating
+
+pub data Placement {
+  // In the order in which they were picked.
+  sensors: List<Int>,
+  // Whether these sensors give every node a distinct signature.
+  is_complete: Bool,
+  // The groups of nodes that would look alike even with a sensor at every permitted site.
+  indistinguishable: List<List<Int>>,
+}
+
+// Chooses sensors that tell apart all the nodes that the permitted sites can. None of them can be
+// spared, though a smaller set may exist.
+pub fn Network.place_sensors(self, start: StartTime) -> Placement {
+  claim result.is_complete == @all_differ(result.sensors, start)
+  claim @lists_look_alikes(@sites, start, result.indistinguishable)
+
+  at_best = @signatures(@sites, start)
+  goal = at_best.distinct_count()
+  sensors = @without_redundant(@pick_sensors(start, goal), @signatures([], start), goal)
+  look_alikes = @signatures(sensors, start).groups()
+  indistinguishable = at_best.groups()
+  if look_alikes != indistinguishable { panic("the sensors miss a pair that the sites tell apart") }
+  Placement { sensors, is_complete: look_alikes.is_empty(), indistinguishable }
+}
+
+// Adds the best site until the nodes have `goal` distinct signatures.
+fn Network.pick_sensors(self, start: StartTime, goal: Int) -> List<Int> {
+  var sensors = List<Int>(), signatures = Signatures.new(@node_count, start)
+  while signatures.distinct_count() < goal {
+    sensor = @best_site(signatures) else @best_reference(signatures)
+    sensors.push(sensor)
+    signatures = signatures.with_sensor(self, sensor)
+  }
+
+  sensors
+}
+
+// The site that tells apart the most pairs that still look alike, unless none tells any apart.
+fn Network.best_site(self, signatures: Signatures) -> Int? {
+  groups = signatures.groups()
+  gains = parallel.map(@sites, site => @gain(site, signatures, groups))
+  best = try gains.find_min_by(gain => -gain)
+  if gains[best] > 0 { @sites[best] } else { none }
+}
+
+// How many pairs within these groups a sensor at the site would tell apart.
+fn Network.gain(self, site: Int, signatures: Signatures, groups: [List<Int>]) -> Int {
+  groups.sum(group => unequal_pairs(group, node => {
+    signatures.nodes[node].clue(signatures.start, @travel_time(node, site))
+  }))
+}
+
+// When the start is unknown, nodes that no sensor hears yet may need two sensors to tell them
+// apart, so that no site gains anything alone. This is the first of the two.
+fn Network.best_reference(self, signatures: Signatures) -> Int {
+  unheard = all_nodes(@node_count).filter(node => signatures.nodes[node].reference is none)
+  gains = parallel.map(@sites, site => unequal_pairs(unheard, node => @travel_time(node, site)))
+  if gains.find_min_by(gain => -gain) is some(best) and gains[best] > 0 { return @sites[best] }
+  panic("nodes that two sites tell apart differ in their time to one of them")
+}
+
+// How many pairs of these nodes have different clues.
+fn unequal_pairs(nodes: [Int], clue_of: fn(Int) -> Int?) -> Int {
+  var clues = nodes.filter_map(clue_of)
+  clues.sort_by_int(clue => clue)
+  var pairs = clues.size * (nodes.size - clues.size), smaller = 0
+  for at in 1..clues.size {
+    if clues[at] != clues[at - 1] { smaller = at }
+    pairs += smaller
+  }
+
+  pairs
+}
+
+// Drops each sensor in turn if the rest still reach the goal. `others` are the signatures from the
+// remaining sensors outside this list. Working by halves applies k sensors about k log k times in
+// all, where leaving each one out would take k².
+fn Network.without_redundant(self, sensors: [Int], others: Signatures, goal: Int) -> List<Int> {
+  decreases sensors.size
+
+  if others.distinct_count() == goal { return [] }
+  if sensors.size <= 1 { return copy sensors }
+  middle = sensors.size / 2
+  (earlier, later) = (sensors[..middle], sensors[middle..])
+  kept = @without_redundant(earlier, others.with_sensors(self, later), goal)
+  kept + @without_redundant(later, others.with_sensors(self, kept), goal)
+}
+
+fn Signatures.with_sensors(self, network: Network, sensors: [Int]) -> Signatures {
+  var signatures = copy self
+  for sensor in sensors { signatures = signatures.with_sensor(network, sensor) }
+  signatures
+}
+
+fn Signatures.distinct_count(self) -> Int {
+  all_nodes(@nodes.size).count(node => @nodes[node].label == node)
+}

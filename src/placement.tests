@@ -1,0 +1,54 @@
+import ./plain
+import ./samples { even_links, line, nodes, sample }
+
+test "a line needs one end with a known start, and both without" {
+  network = line(6, nodes(6))
+  expect network.place_sensors(:known)
+    == Placement { sensors: [0], is_complete: true, indistinguishable: [] }
+  expect network.place_sensors(:unknown)
+    == Placement { sensors: [0, 5], is_complete: true, indistinguishable: [] }
+}
+
+test "equal branches with no site are listed together" {
+  star = Network.new(5, even_links([(0, 1), (0, 2), (0, 3), (0, 4)]), [0, 1])
+  expect star.place_sensors(:known)
+    == Placement { sensors: [1], is_complete: false, indistinguishable: [[2, 3, 4]] }
+  expect star.place_sensors(:unknown).indistinguishable == [[0, 2, 3, 4]]
+}
+
+test "each separate piece gets its own pair of sensors when the start is unknown" {
+  network = Network.new(6, even_links([(0, 1), (1, 2), (3, 4), (4, 5)]), nodes(6))
+  placement = network.place_sensors(:unknown)
+  expect placement.is_complete and placement.sensors == [0, 2, 3, 5]
+}
+
+test "with no sites, only a network of fewer than two nodes is complete" {
+  node_count = each(0, 1, 2)
+  placement = Network.new(node_count, [], []).place_sensors(each(StartTime.all))
+  expect placement.sensors.is_empty() and placement.is_complete == (node_count < 2)
+}
+
+test "a first pick is dropped once later ones do its work" {
+  // The middle node has a different time to each node, so it's picked as the first reference.
+  links = [Link { from: 0, to: 1, time: 10 }, Link { from: 0, to: 2, time: 20 }]
+  network = Network.new(3, links, nodes(3))
+  expect plain.picks(network, :unknown) == [0, 1, 2]
+  expect network.place_sensors(:unknown).sensors == [1, 2]
+}
+
+test "the sensors do all that the sites can, and none can be spared" (seed: u64, start: StartTime) {
+  network = sample(seed).network()
+  Placement { sensors, is_complete, indistinguishable } = network.place_sensors(start)
+  expect sensors.all(sensor => network.sites.has(sensor))
+  expect indistinguishable == plain.look_alikes(network, network.sites, start)
+  expect indistinguishable == plain.look_alikes(network, sensors, start)
+  expect is_complete == indistinguishable.is_empty()
+  for at in 0..sensors.size {
+    expect plain.look_alikes(network, sensors[..at] + sensors[at + 1..], start) != indistinguishable
+  }
+}
+
+test "the sensors are those of a plain greedy search" (seed: u64, start: StartTime) {
+  network = sample(seed).network()
+  expect network.place_sensors(start).sensors == plain.placed_sensors(network, start)
+}
