@@ -8,5 +8,5 @@ pub module
 import graph
 import parallel
 
-part src/network, src/signatures, src/placement
+part src/network, src/signatures, src/placement, src/origins
 part proofs/signatures

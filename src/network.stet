@@ -5,13 +5,14 @@ part of locating
 // A pipe, a cable or a road. A signal crosses it either way, unless it's one-way.
 pub data Link { from: Int, to: Int, time: u32, is_one_way: Bool = false }
 
-pub type Problem = no_such_node(Int) | not_a_site(Int) | too_large
+pub type Problem = no_such_node(Int) | not_a_site(Int) | negative_tolerance | too_large
 
 Problem is Shown {
   fn text(self) -> Text {
     match self {
       :no_such_node(node) => "the network has no node {node}"
       :not_a_site(node) => "node {node} isn't a permitted sensor site"
+      :negative_tolerance => "the tolerance is negative"
       :too_large => "the network has more than 2^30 nodes or link directions"
     }
   }

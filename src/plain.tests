@@ -1,7 +1,7 @@
 // Slow and obvious versions of the rules, written from the spec. They use nothing of the package's
 // but its travel times.
 import ../locating { Network, StartTime }
-import ./samples { nodes }
+import ./samples { Event, nodes }
 
 // The arrival times, counted from the start if that's known, and otherwise from the earliest.
 fn signature(network: Network, sensors: [Int], start: StartTime, node: Int) -> List<Int?> {
@@ -50,4 +50,22 @@ pub fn placed_sensors(network: Network, start: StartTime) -> List<Int> {
   }
 
   sensors
+}
+
+// Tries each start time in turn. No sample's readings are explained only by one beyond this range.
+pub fn fits(network: Network, event: Event, origin: Int) -> Bool {
+  for start in (event.started_at else -60)..=(event.started_at else 60) {
+    is_explained = event.readings.all(reading => {
+      travel = network.travel_time(origin, reading.site) else return reading.arrival is :unreached
+      reading.arrival is :at(time) and (time - start - travel).abs() <= event.tolerance
+    })
+
+    if is_explained { return true }
+  }
+
+  false
+}
+
+pub fn candidates(network: Network, event: Event) -> List<Int> {
+  nodes(network.node_count).filter(origin => fits(network, event, origin))
 }

@@ -1,6 +1,6 @@
 // Networks for the tests to share.
 import random
-import ../locating { Link, Network }
+import ../locating { Link, Network, Reading }
 
 pub fn nodes(count: Size) -> List<Int> { List.filled_by(count, node => node) }
 
@@ -33,3 +33,26 @@ pub fn sample(seed: u64) -> Sample {
 }
 
 pub fn Sample.network(self) -> Network { Network.new(@node_count, @links, @sites) }
+
+pub fn heard(arrivals: [(Int, Int)]) -> List<Reading> {
+  arrivals.map(((site, time)) => Reading { site, arrival: :at(time) })
+}
+
+pub data Event { origin: Int, readings: List<Reading>, tolerance: Int, started_at: Int? }
+
+// An event that starts within 5 of time 0, with readings that are within its tolerance.
+pub fn event(network: Network, seed: u64) -> Event {
+  var rng = random.new(seed), readings = List<Reading>()
+  (origin, start, tolerance) = (rng.below(network.node_count), rng.below(11) - 5, rng.below(3))
+  for _ in 0..rng.below(5) {
+    site = rng.choice(network.sites) else break
+    error = rng.below(2 * tolerance + 1) - tolerance
+    travel = network.travel_time(origin, site)
+    readings.push(Reading {
+      site,
+      arrival: if travel is some(time) { :at(start + time + error) } else { :unreached },
+    })
+  }
+
+  Event { origin, readings, tolerance, started_at: if rng.below(2) == 0 { start } else { none } }
+}

@@ -1,0 +1,124 @@
+// Finding the nodes where an event may have started, from what the sensors read.
+
+part of locating
+
+// `unreached` means that the signal never gets to the sensor. If a sensor is broken, or may still
+// hear it, give no reading for that sensor.
+pub type Arrival = at(Int) | unreached
+
+pub data Reading { site: Int, arrival: Arrival }
+
+pub data Location {
+  // The nodes that fit all the readings, in ascending order. If there are none, some reading is
+  // outside the tolerance, or the travel times are wrong.
+  candidates: List<Int>,
+}
+
+// Whether every reading is within the tolerance for an event at this origin and start time.
+pub spec fn Network.explains(
+  self,
+  readings: [Reading],
+  tolerance: Int,
+  origin: Int,
+  start: Int,
+) -> Bool {
+  every reading in readings {
+    if @time(origin, reading.site) is some(travel) {
+      reading.arrival is :at(time) and -tolerance <= time - (start + travel) <= tolerance
+    } else {
+      reading.arrival is :unreached
+    }
+  }
+}
+
+// Each reading may be early or late by up to `tolerance`. `started_at` is on the same clock as the
+// readings, or none if it's unknown. If the readings are travel times, it's 0.
+pub fn Network.locate(self, readings: [Reading], tolerance: Int, started_at: Int?) -> Location
+    fails Problem {
+  claim succeeds == (tolerance >= 0 and every reading in readings { @is_site(reading.site) })
+
+  // The true origin is never excluded.
+  claim every origin in 0..@node_count {
+    every start: Int {
+      if succeeds and may_be(start, started_at) and @explains(readings, tolerance, origin, start) {
+        result.candidates.has(origin)
+      }
+    }
+  }
+
+  // Every candidate could be the true origin.
+  claim if succeeds {
+    every origin in result.candidates {
+      0 <= origin < @node_count and any start: Int {
+        may_be(start, started_at) and @explains(readings, tolerance, origin, start)
+      }
+    }
+  }
+
+  if tolerance < 0 { fail :negative_tolerance }
+  for reading in readings {
+    if not @is_site(reading.site) { fail :not_a_site(reading.site) }
+  }
+
+  starts =
+    List.filled_by(@node_count, origin => @possible_starts(readings, tolerance, origin, started_at))
+
+  // A candidate's earliest possible start is one that explains the readings.
+  prove every origin in 0..@node_count {
+    if starts[origin] is some(window) {
+      may_be(Int(window.earliest), started_at)
+        and @explains(readings, tolerance, origin, Int(window.earliest))
+    }
+  }
+
+  Location { candidates: all_nodes(@node_count).filter(origin => starts[origin] is not none) }
+}
+
+pub spec fn may_be(start: Int, started_at: Int?) -> Bool {
+  started_at is none or started_at == start
+}
+
+// A span of time that includes both its ends. They're wide so that no reading can overflow them.
+type Window { earliest: i128, latest: i128 }
+
+// The start times at which an event at this origin explains the readings, if there are any.
+fn Network.possible_starts(
+  self,
+  readings: [Reading],
+  tolerance: Int,
+  origin: Int,
+  started_at: Int?,
+) -> Window? {
+  claim if result is some(window) {
+    Int.min_value() <= window.earliest <= window.latest <= Int.max_value()
+      and may_be(Int(window.earliest), started_at)
+      and @explains(readings, tolerance, origin, Int(window.earliest))
+  }
+
+  claim every start: Int {
+    (result is some(window) and window.earliest <= start <= window.latest)
+      == (may_be(start, started_at) and @explains(readings, tolerance, origin, start))
+  }
+
+  var earliest = i128(started_at else Int.min_value())
+  var latest = i128(started_at else Int.max_value())
+  for at, reading in readings {
+    invariant Int.min_value() <= earliest <= latest <= Int.max_value()
+    invariant every start: Int {
+      (earliest <= start <= latest)
+        == (may_be(start, started_at) and @explains(readings[..at], tolerance, origin, start))
+    }
+
+    match (reading.arrival, @travel_time(origin, reading.site)) {
+      (:at(time), some(travel)) => {
+        earliest = max(earliest, i128(time) - travel - tolerance)
+        latest = min(latest, i128(time) - travel + tolerance)
+        if earliest > latest { return none }
+      }
+      (:unreached, none) => {}
+      (:at(_), none) | (:unreached, some(_)) => return none
+    }
+  }
+
+  Window { earliest, latest }
+}
