@@ -8,5 +8,5 @@ pub module
 import graph
 import parallel
 
-part src/network, src/signatures, src/placement, src/origins
+part src/network, src/signatures, src/placement, src/origins, src/next_site
 part proofs/signatures

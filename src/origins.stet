@@ -12,6 +12,8 @@ pub data Location {
   // The nodes that fit all the readings, in ascending order. If there are none, some reading is
   // outside the tolerance, or the travel times are wrong.
   candidates: List<Int>,
+  // The best extra place to measure, or none if the other sites can't narrow the candidates.
+  next: NextSite?,
 }
 
 // Whether every reading is within the tolerance for an event at this origin and start time.
@@ -55,6 +57,8 @@ pub fn Network.locate(self, readings: [Reading], tolerance: Int, started_at: Int
     }
   }
 
+  claim if succeeds and result.next is some(next) { @is_unread_site(next.site, readings) }
+
   if tolerance < 0 { fail :negative_tolerance }
   for reading in readings {
     if not @is_site(reading.site) { fail :not_a_site(reading.site) }
@@ -71,7 +75,10 @@ pub fn Network.locate(self, readings: [Reading], tolerance: Int, started_at: Int
     }
   }
 
-  Location { candidates: all_nodes(@node_count).filter(origin => starts[origin] is not none) }
+  Location {
+    candidates: all_nodes(@node_count).filter(origin => starts[origin] is not none),
+    next: @next_site(readings, tolerance, starts),
+  }
 }
 
 pub spec fn may_be(start: Int, started_at: Int?) -> Bool {

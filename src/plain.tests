@@ -1,6 +1,6 @@
 // Slow and obvious versions of the rules, written from the spec. They use nothing of the package's
 // but its travel times.
-import ../locating { Network, StartTime }
+import ../locating { Network, NextSite, StartTime }
 import ./samples { Event, nodes }
 
 // The arrival times, counted from the start if that's known, and otherwise from the earliest.
@@ -53,19 +53,60 @@ pub fn placed_sensors(network: Network, start: StartTime) -> List<Int> {
 }
 
 // Tries each start time in turn. No sample's readings are explained only by one beyond this range.
-pub fn fits(network: Network, event: Event, origin: Int) -> Bool {
+fn starts(network: Network, event: Event, origin: Int) -> List<Int> {
+  var found = List<Int>()
   for start in (event.started_at else -60)..=(event.started_at else 60) {
     is_explained = event.readings.all(reading => {
       travel = network.travel_time(origin, reading.site) else return reading.arrival is :unreached
       reading.arrival is :at(time) and (time - start - travel).abs() <= event.tolerance
     })
 
-    if is_explained { return true }
+    if is_explained { found.push(start) }
   }
 
-  false
+  found
 }
 
 pub fn candidates(network: Network, event: Event) -> List<Int> {
-  nodes(network.node_count).filter(origin => fits(network, event, origin))
+  nodes(network.node_count).filter(origin => not starts(network, event, origin).is_empty())
+}
+
+// All that a sensor at the site could read if the event is at this origin. None is for unreached.
+fn possible_readings(network: Network, event: Event, origin: Int, site: Int) -> Set<Int?> {
+  var possible = Set<Int?>()
+  for start in starts(network, event, origin) {
+    for error in -event.tolerance..=event.tolerance {
+      possible.add(network.travel_time(origin, site).map(travel => start + travel + error))
+    }
+  }
+
+  possible
+}
+
+pub fn next_site(network: Network, event: Event) -> NextSite? {
+  origins = candidates(network, event)
+  var best: NextSite? = none, best_score = (0, 0)
+  for site in network.sites {
+    if event.readings.any(reading => reading.site == site) { continue }
+    possible = origins.map(origin => possible_readings(network, event, origin, site))
+    var pairs = 0, spread = 0
+    for at, one in possible {
+      for other in possible[..at] {
+        if not one.has_any(other) { pairs += 1 }
+        spread += distance(one, other) else 0
+      }
+    }
+
+    if (pairs, spread) > best_score {
+      best = NextSite { site, pairs_told_apart: pairs }
+      best_score = (pairs, spread)
+    }
+  }
+
+  best
+}
+
+fn distance(one: Set<Int?>, other: Set<Int?>) -> Int? {
+  (a, b) = (one.filter_map(time => time), other.filter_map(time => time))
+  ((try a.min()) - (try b.min())).abs() + ((try a.max()) - (try b.max())).abs()
 }

@@ -1,0 +1,56 @@
+import ./plain
+import ./samples { even_links, event, heard, line, nodes, sample }
+
+test "the next site is on the side that the first sensor can't make out" {
+  location = line(5, [2, 4]).locate(heard([(2, 10)]), 1, 0)
+  expect location
+    == Location { candidates: [1, 3], next: NextSite { site: 4, pairs_told_apart: 1 } }
+}
+
+test "no site is suggested if none could help" {
+  expect line(5, nodes(5)).locate(heard([(0, 10)]), 0, 0)
+    == Location { candidates: [1], next: none }
+  expect line(5, nodes(5)).locate(heard([(0, 15)]), 0, 0) == Location { candidates: [], next: none }
+  star = Network.new(4, even_links([(0, 1), (0, 2), (0, 3)]), [0, 1])
+  expect star.locate(heard([(1, 20)]), 0, 0) == Location { candidates: [2, 3], next: none }
+}
+
+test "if no site is sure to help, the one where the candidates differ most is suggested" {
+  // A reading of 20 at site 4 would fit all four candidates, but one of 0 would only fit node 3.
+  links = even_links([(1, 2), (2, 3), (3, 4), (2, 0)]) + [Link { from: 2, to: 5, time: 50 }]
+  location = Network.new(6, links, [2, 4, 5]).locate(heard([(2, 0)]), 10, 0)
+  expect location.candidates == [0, 1, 2, 3]
+  expect location.next == NextSite { site: 4, pairs_told_apart: 0 }
+}
+
+test "the next site matches a search of all possible readings" (
+  network_seed: u64,
+  event_seed: u64,
+) {
+  network = sample(network_seed).network()
+  seen = event(network, event_seed)
+  location = network.locate(seen.readings, seen.tolerance, seen.started_at)
+  expect location.next == plain.next_site(network, seen)
+}
+
+test "following the suggestions learns as much as reading every site" (
+  network_seed: u64,
+  event_seed: u64,
+) {
+  network = sample(network_seed).network()
+  seen = event(network, event_seed)
+  everywhere = Map.of(network.sites, site => {
+    error = site % (2 * seen.tolerance + 1) - seen.tolerance
+    time = network.travel_time(seen.origin, site)
+      else return (site, Reading { site, arrival: :unreached })
+    (site, Reading { site, arrival: :at((seen.started_at else 77) + time + error) })
+  })
+
+  var readings = List<Reading>()
+  while network.locate(readings, seen.tolerance, seen.started_at).next is some(next) {
+    readings.push(everywhere[next.site])
+  }
+
+  expect network.locate(readings, seen.tolerance, seen.started_at)
+    == network.locate(everywhere.values(), seen.tolerance, seen.started_at)
+}
