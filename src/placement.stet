@@ -29,21 +29,43 @@ pub fn Network.place_sensors(self, start: StartTime) -> Placement {
 // Adds the best site until the nodes have `goal` distinct signatures.
 fn Network.pick_sensors(self, start: StartTime, goal: Int) -> List<Int> {
   var sensors = List<Int>(), signatures = Signatures.new(@node_count, start)
+  var gains = List<Int>()
   while signatures.distinct_count() < goal {
-    sensor = @best_site(signatures) else @best_reference(signatures)
+    sensor = @best_site(signatures, edit gains) else @best_reference(signatures)
     sensors.push(sensor)
+    unheard_count = signatures.unheard().size
     signatures = signatures.with_sensor(self, sensor)
+
+    // A site's gain can only grow when a node gets a reference to measure it against.
+    if start is :unknown and signatures.unheard().size < unheard_count { gains.clear() }
   }
 
   sensors
 }
 
+// How many sites to try one by one before scoring them all on every core. It only affects speed.
+const quick_tries = 64
+
 // The site that tells apart the most pairs that still look alike, unless none tells any apart.
-fn Network.best_site(self, signatures: Signatures) -> Int? {
+// `gains` is empty, or has an upper bound on each site's gain. So if the leading site still reaches
+// its bound, the others needn't be scored again.
+fn Network.best_site(self, signatures: Signatures, edit gains: List<Int>) -> Int? {
   groups = signatures.groups()
+  for _ in 0..quick_tries {
+    leader = find_leader(gains) else break
+    gain = @gain(@sites[leader], signatures, groups)
+    if gain == gains[leader] { return @sites[leader] }
+    gains[leader] = gain
+  }
+
   gains = parallel.map(@sites, site => @gain(site, signatures, groups))
-  best = try gains.find_min_by(gain => -gain)
-  if gains[best] > 0 { @sites[best] } else { none }
+  @sites[try find_leader(gains)]
+}
+
+// The position of the first of the largest gains, unless nothing is gained.
+fn find_leader(gains: [Int]) -> Int? {
+  leader = try gains.find_min_by(gain => -gain)
+  if gains[leader] > 0 { leader } else { none }
 }
 
 // How many pairs within these groups a sensor at the site would tell apart.
@@ -56,9 +78,9 @@ fn Network.gain(self, site: Int, signatures: Signatures, groups: [List<Int>]) ->
 // When the start is unknown, nodes that no sensor hears yet may need two sensors to tell them
 // apart, so that no site gains anything alone. This is the first of the two.
 fn Network.best_reference(self, signatures: Signatures) -> Int {
-  unheard = all_nodes(@node_count).filter(node => signatures.nodes[node].reference is none)
+  unheard = signatures.unheard()
   gains = parallel.map(@sites, site => unequal_pairs(unheard, node => @travel_time(node, site)))
-  if gains.find_min_by(gain => -gain) is some(best) and gains[best] > 0 { return @sites[best] }
+  if find_leader(gains) is some(leader) { return @sites[leader] }
   panic("nodes that two sites tell apart differ in their time to one of them")
 }
 
@@ -97,4 +119,8 @@ fn Signatures.with_sensors(self, network: Network, sensors: [Int]) -> Signatures
 
 fn Signatures.distinct_count(self) -> Int {
   all_nodes(@nodes.size).count(node => @nodes[node].label == node)
+}
+
+fn Signatures.unheard(self) -> List<Int> {
+  all_nodes(@nodes.size).filter(node => @nodes[node].reference is none)
 }

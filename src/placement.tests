@@ -52,3 +52,11 @@ test "the sensors are those of a plain greedy search" (seed: u64, start: StartTi
   network = sample(seed).network()
   expect network.place_sensors(start).sensors == plain.placed_sensors(network, start)
 }
+
+test "the picks are the same when there are too many sites to try one by one" {
+  count = quick_tries + 16
+  legs = List.filled_by(count - 1, at => (max(at - 4, 0), at + 1))
+  network = Network.new(count, even_links(legs), nodes(count))
+  start = each(StartTime.all)
+  expect network.place_sensors(start).sensors == plain.placed_sensors(network, start)
+}
