@@ -70,10 +70,6 @@ proof fn sensor_keeps_signatures(
   claim network.has_signatures(sensors + [sensor], after)
 
   prove every a in 0..after.nodes.size {
-    network.is_reference(sensors + [sensor], a, after.nodes[a].reference)
-  }
-
-  prove every a in 0..after.nodes.size {
     every b in 0..after.nodes.size {
       network.are_labeled(sensors + [sensor], after.start, a, b, after.nodes[a], after.nodes[b])
     }
@@ -112,5 +108,5 @@ proof fn sensor_keeps_labels(
   require new_b.reference == (old_b.reference else network.time(b, sensor))
   require (new_a.label == new_b.label)
     == (old_a.key(start, network.time(a, sensor)) == old_b.key(start, network.time(b, sensor)))
-  claim network.are_labeled(sensors + [sensor], start, a, b, new_a, new_b) by { cases start }
+  claim network.are_labeled(sensors + [sensor], start, a, b, new_a, new_b)
 }

@@ -110,7 +110,7 @@ fn Network.possible_starts(
   var earliest = i128(started_at else Int.min_value())
   var latest = i128(started_at else Int.max_value())
   for at, reading in readings {
-    invariant Int.min_value() <= earliest <= latest <= Int.max_value()
+    // The window has exactly the starts that explain the readings so far.
     invariant every start: Int {
       (earliest <= start <= latest)
         == (may_be(start, started_at) and @explains(readings[..at], tolerance, origin, start))

@@ -87,12 +87,12 @@ fn Network.signatures(self, sensors: [Int], start: StartTime) -> Signatures {
 
   var signatures = Signatures.new(@node_count, start)
   for at, sensor in sensors {
+    // The signatures are right for the sensors so far.
     invariant signatures.start == start and @has_signatures(sensors[..at], signatures)
 
     spec before = signatures
     signatures = signatures.with_sensor(self, sensor)
     proof sensor_keeps_signatures(self, sensors[..at], sensor, before, signatures)
-    prove sensors[..at + 1] == sensors[..at] + [sensor]
   }
 
   signatures
@@ -147,7 +147,6 @@ fn Signatures.groups(self) -> List<List<Int>> {
 
   var by_label = List.filled(@nodes.size, List<Int>())
   for node, signature in @nodes {
-    invariant by_label.size == @nodes.size
     invariant every a in 0..node {
       0 <= @nodes[a].label < by_label.size and by_label[@nodes[a].label].has(a)
     }
