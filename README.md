@@ -47,6 +47,16 @@ The other calls fail with a `Problem` for a node that doesn't exist, a sensor th
 - No candidates means that some reading is outside the tolerance, or that the travel times are wrong. Make the tolerance cover the error in both.
 - A placement compares exact times, so even a complete one may leave several candidates when the tolerance isn't 0. None of its sensors can be spared, but a smaller set may exist.
 
+## Size and speed
+
+A network keeps 8 bytes for each pair of a node and a site, so 10,000 of each take 800 MB. These times are from bench/main.stet on four cores, with every node a site.
+
+| Network | `new` | `place_sensors(:unknown)` | `locate`, with every node a candidate |
+|-|-|-|-|
+| A grid of 10,000 nodes | 1.9 s | 2.9 s, for 140 sensors | 1.4 s |
+| A tree of 10,000 nodes | 1.3 s | 20 s, for 5,030 sensors | 0.7 s |
+| A star of 3,000 nodes | 0.1 s | 11 s, for 2,999 sensors | 0.04 s |
+
 ## What's proved
 
 These hold for the travel times that the network has worked out, whenever a call returns.
