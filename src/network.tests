@@ -1,4 +1,4 @@
-import ./samples { Sample, even_links, line, sample }
+import ./samples { Sample, Scale, even_links, line, nodes }
 
 test "a signal takes the quickest route" {
   links = even_links([(0, 1), (1, 2)]) + [Link { from: 0, to: 2, time: 25 }]
@@ -46,10 +46,10 @@ fn cross(edit times: Map<Int, Int>, from: Int, to: Int, time: Int) {
   times[to] = departure + time
 }
 
-test "the sites and travel times match a plain search" (seed: u64) {
-  given = sample(seed)
+test "the sites and travel times match a plain search" (seed: u64, scale: Scale) {
+  given = scale.sample(seed)
   network = given.network()
-  expect network.sites == given.sites
+  expect network.sites == nodes(given.node_count).filter(node => given.sites.has(node))
   for node in -1..=given.node_count { expect network.is_site(node) == given.sites.has(node) }
   for origin in 0..given.node_count {
     times = plain_times_from(origin, given)

@@ -1,5 +1,5 @@
 import ./plain
-import ./samples { even_links, event, heard, line, nodes, sample }
+import ./samples { Scale, even_links, event, heard, line, nodes, sample }
 
 test "a reading may be off by exactly the tolerance, and no more" {
   network = line(5, [0])
@@ -37,8 +37,12 @@ test "times at the ends of the clock's range don't overflow" {
 expect line(3, [0]).locate([], -1, none) fails :negative_tolerance
 expect line(3, [0]).locate(heard([(1, 0)]), 0, none) fails :not_a_site(1)
 
-test "readings within the tolerance keep the true origin" (network_seed: u64, event_seed: u64) {
-  network = sample(network_seed).network()
+test "readings within the tolerance keep the true origin" (
+  network_seed: u64,
+  scale: Scale,
+  event_seed: u64,
+) {
+  network = scale.sample(network_seed).network()
   seen = event(network, event_seed)
   expect network.locate(seen.readings, seen.tolerance, seen.started_at).candidates.has(seen.origin)
 }
@@ -62,9 +66,10 @@ test "the candidates match a plain search, even with a bad reading" (
 
 test "exact readings from a placement leave only what's indistinguishable" (
   seed: u64,
+  scale: Scale,
   start: StartTime,
 ) {
-  network = sample(seed).network()
+  network = scale.sample(seed).network()
   placement = network.place_sensors(start)
   for origin in 0..network.node_count {
     readings = placement.sensors.map(site => Reading {

@@ -19,7 +19,8 @@ pub fn Network.place_sensors(self, start: StartTime) -> Placement {
 
   at_best = @signatures(@sites, start)
   goal = at_best.distinct_count()
-  sensors = @without_redundant(@pick_sensors(start, goal), @signatures([], start), goal)
+  sensors =
+    @without_redundant(@pick_sensors(start, goal, quick_tries), @signatures([], start), goal)
   look_alikes = @signatures(sensors, start).groups()
   indistinguishable = at_best.groups()
   if look_alikes != indistinguishable { panic("the sensors miss a pair that the sites tell apart") }
@@ -27,11 +28,11 @@ pub fn Network.place_sensors(self, start: StartTime) -> Placement {
 }
 
 // Adds the best site until the nodes have `goal` distinct signatures.
-fn Network.pick_sensors(self, start: StartTime, goal: Int) -> List<Int> {
+fn Network.pick_sensors(self, start: StartTime, goal: Int, tries: Size) -> List<Int> {
   var sensors = List<Int>(), signatures = Signatures.new(@node_count, start)
   var gains = List<Int>()
   while signatures.distinct_count() < goal {
-    sensor = @best_site(signatures, edit gains) else @best_reference(signatures)
+    sensor = @best_site(signatures, edit gains, tries) else @best_reference(signatures)
     sensors.push(sensor)
     unheard_count = signatures.unheard().size
     signatures = signatures.with_sensor(self, sensor)
@@ -49,9 +50,9 @@ const quick_tries = 64
 // The site that tells apart the most pairs that still look alike, unless none tells any apart.
 // `gains` is empty, or has an upper bound on each site's gain. So if the leading site still reaches
 // its bound, the others needn't be scored again.
-fn Network.best_site(self, signatures: Signatures, edit gains: List<Int>) -> Int? {
+fn Network.best_site(self, signatures: Signatures, edit gains: List<Int>, tries: Size) -> Int? {
   groups = signatures.groups()
-  for _ in 0..quick_tries {
+  for _ in 0..tries {
     leader = find_leader(gains) else break
     gain = @gain(@sites[leader], signatures, groups)
     if gain == gains[leader] { return @sites[leader] }

@@ -1,5 +1,5 @@
 import ./plain
-import ./samples { even_links, line, nodes, sample }
+import ./samples { Scale, even_links, large_sample, line, nodes, sample }
 
 test "a line needs one end with a known start, and both without" {
   network = line(6, nodes(6))
@@ -36,8 +36,12 @@ test "a first pick is dropped once later ones do its work" {
   expect network.place_sensors(:unknown).sensors == [1, 2]
 }
 
-test "the sensors do all that the sites can, and none can be spared" (seed: u64, start: StartTime) {
-  network = sample(seed).network()
+test "the sensors do all that the sites can, and none can be spared" (
+  seed: u64,
+  scale: Scale,
+  start: StartTime,
+) {
+  network = scale.sample(seed).network()
   Placement { sensors, is_complete, indistinguishable } = network.place_sensors(start)
   expect sensors.all(sensor => network.sites.has(sensor))
   expect indistinguishable == plain.look_alikes(network, network.sites, start)
@@ -48,8 +52,8 @@ test "the sensors do all that the sites can, and none can be spared" (seed: u64,
   }
 }
 
-test "the sensors are those of a plain greedy search" (seed: u64, start: StartTime) {
-  network = sample(seed).network()
+test "the sensors are those of a plain greedy search" (seed: u64, scale: Scale, start: StartTime) {
+  network = scale.sample(seed).network()
   expect network.place_sensors(start).sensors == plain.placed_sensors(network, start)
 }
 
@@ -59,4 +63,24 @@ test "the picks are the same when there are too many sites to try one by one" {
   network = Network.new(count, even_links(legs), nodes(count))
   start = each(StartTime.all)
   expect network.place_sensors(start).sensors == plain.placed_sensors(network, start)
+}
+
+test "the picks are the same in large networks with one-way links and several pieces" {
+  set_time_limit(120s)
+  network = large_sample(u64(each(0..4)), quick_tries + 16).network()
+  start = each(StartTime.all)
+  expect network.place_sensors(start).sensors == plain.placed_sensors(network, start)
+}
+
+type Tries = Size where it <= 4
+
+// With so few tries, even a small network often runs out of them.
+test "the picks don't depend on how many sites are tried one by one" (
+  seed: u64,
+  start: StartTime,
+  tries: Tries,
+) {
+  network = sample(seed).network()
+  goal = network.signatures(network.sites, start).distinct_count()
+  expect network.pick_sensors(start, goal, tries) == plain.picks(network, start)
 }

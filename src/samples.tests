@@ -19,17 +19,63 @@ pub data Sample { node_count: Size, links: List<Link>, sites: List<Int> }
 // A small network. Its times are short so that they often tie, and it may be in several pieces.
 pub fn sample(seed: u64) -> Sample {
   var rng = random.new(seed)
-  node_count = 1 + rng.below(10)
+  random_sample(edit rng, 1 + rng.below(10), [0, 1, 2, 3, 4])
+}
+
+// A network of up to 30 nodes, whose links may take as long as a link can.
+pub fn wide_sample(seed: u64) -> Sample {
+  var rng = random.new(seed)
+  longest = u32.max_value()
+  times: List<u32> = match rng.below(3) {
+    0 => [0, 1, longest - 1, longest]
+    1 => [1 << 31, longest]
+    else => List.filled_by(20, _ => u32(rng.below(1 << 32) >> rng.below(32)))
+  }
+
+  random_sample(edit rng, 1 + rng.below(30), times)
+}
+
+// A network with at least this many sites, in several pieces and with some one-way links.
+pub fn large_sample(seed: u64, site_count: Size) -> Sample {
+  var rng = random.new(seed), links = List<Link>()
+  node_count = site_count + rng.below(8)
+  pieces = 2 + rng.below(2)
+  for to in pieces..node_count {
+    for _ in 0..=rng.below(2) {
+      from = to - pieces * (1 + rng.below(min(to / pieces, 3)))
+      links.push(Link { from, to, time: u32(1 + rng.below(3)), is_one_way: rng.below(8) == 0 })
+    }
+  }
+
+  var sites = nodes(node_count)
+  rng.shuffle(edit sites)
+  Sample { node_count, links, sites: sites[..site_count] }
+}
+
+// The sites are in no order, and some are listed twice.
+fn random_sample(edit rng: random.Rng, node_count: Size, times: [u32]) -> Sample {
   one_way_share = rng.below(3)
   site_share = 1 + rng.below(4)
   links = List.filled_by(rng.below(2 * node_count + 1), _ => Link {
     from: rng.below(node_count),
     to: rng.below(node_count),
-    time: u32(rng.below(5)),
+    time: times[rng.below(times.size)],
     is_one_way: rng.below(3) < one_way_share,
   })
 
-  Sample { node_count, links, sites: nodes(node_count).filter(_ => rng.below(4) < site_share) }
+  var sites = nodes(node_count).filter(_ => rng.below(4) < site_share)
+  sites.append(sites.filter(_ => rng.below(4) == 0))
+  rng.shuffle(edit sites)
+  Sample { node_count, links, sites }
+}
+
+pub type Scale = small | wide
+
+pub fn Scale.sample(self, seed: u64) -> Sample {
+  match self {
+    :small => sample(seed)
+    :wide => wide_sample(seed)
+  }
 }
 
 pub fn Sample.network(self) -> Network { Network.new(@node_count, @links, @sites) }

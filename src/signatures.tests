@@ -1,5 +1,5 @@
 import ./plain
-import ./samples { even_links, line, nodes, sample }
+import ./samples { Scale, even_links, line, nodes }
 
 test "a sensor in the middle of a line confuses its two sides" {
   network = line(5, nodes(5))
@@ -27,8 +27,12 @@ test "a sensor has to be at a permitted site" {
   expect line(3, [0]).look_alikes([0, sensor], :known) fails :not_a_site(_)
 }
 
-test "the groups match those of signatures that are written out" (seed: u64, picks: List<u8>) {
-  network = sample(seed).network()
+test "the groups match those of signatures that are written out" (
+  seed: u64,
+  scale: Scale,
+  picks: List<u8>,
+) {
+  network = scale.sample(seed).network()
   sensors = picks.map(pick => Int(pick) % network.node_count).filter(node => network.is_site(node))
   for start in StartTime.all {
     expect network.look_alikes(sensors, start) == plain.look_alikes(network, sensors, start)
