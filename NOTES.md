@@ -21,3 +21,4 @@
 - Between equally good sites, the one with the lowest number wins.
 - Redundant sensors are dropped in the order in which they were picked.
 - A site may have several readings, and a candidate has to fit them all.
+- An event starts at a time that's an Int. When sites are compared, an arrival that would be past the end of that range counts like any other.

@@ -1,5 +1,5 @@
 import ./plain
-import ./samples { even_links, event, heard, line, nodes, sample }
+import ./samples { Scale, even_links, event, extreme_event, heard, line, nodes, sample }
 
 test "the next site is on the side that the first sensor can't make out" {
   location = line(5, [2, 4]).locate(heard([(2, 10)]), 1, 0)
@@ -53,4 +53,39 @@ test "following the suggestions learns as much as reading every site" (
 
   expect network.locate(readings, seen.tolerance, seen.started_at)
     == network.locate(everywhere.values(), seen.tolerance, seen.started_at)
+}
+
+test "the next site is the same wherever the event is on the clock" {
+  start = each(Int.min_value(), 0, Int.max_value() - 10)
+  expect line(5, [2, 4]).locate(heard([(2, start + 10)]), 1, start)
+    == Location { candidates: [1, 3], next: NextSite { site: 4, pairs_told_apart: 1 } }
+}
+
+test "a site isn't credited for arrivals that are past the end of the clock" {
+  // Nodes 1 and 2 are equally far from site 3, though the clock couldn't show either arrival.
+  star = Network.new(4, even_links([(0, 1), (0, 2), (0, 3)]), [0, 3])
+  location = star.locate(heard([(0, Int.max_value())]), 0, Int.max_value() - 10)
+  expect location
+    == Location { candidates: [1, 2, 3], next: NextSite { site: 3, pairs_told_apart: 2 } }
+}
+
+test "with the largest tolerance, only a site that misses some candidates is sure to help" {
+  network = Network.new(5, even_links([(0, 1), (1, 2), (2, 3)]), [1, 3, 4])
+  (tolerance, started_at) = (Int.max_value(), each(Int.min_value(), 0, Int.max_value()))
+  expect network.locate([], tolerance, started_at).next == NextSite { site: 3, pairs_told_apart: 4 }
+  expect line(4, [1, 3]).locate([], tolerance, started_at).next
+    == NextSite { site: 3, pairs_told_apart: 0 }
+}
+
+test "the answer matches a plain one with times near the ends of their range" (
+  network_seed: u64,
+  scale: Scale,
+  event_seed: u64,
+) {
+  network = scale.sample(network_seed).network()
+  for seen in [extreme_event(network, event_seed), event(network, event_seed)] {
+    location = network.locate(seen.readings, seen.tolerance, seen.started_at)
+    expect location.candidates.has(seen.origin)
+    expect location == plain.wide_location(network, seen)
+  }
 }

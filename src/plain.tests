@@ -1,6 +1,6 @@
 // Slow and obvious versions of the rules, written from the spec. They use nothing of the package's
 // but its travel times.
-import ../locating { Network, NextSite, StartTime }
+import ../locating { Location, Network, NextSite, StartTime }
 import ./samples { Event, nodes }
 
 // The arrival times, counted from the start if that's known, and otherwise from the earliest.
@@ -52,16 +52,18 @@ pub fn placed_sensors(network: Network, start: StartTime) -> List<Int> {
   sensors
 }
 
+fn explains(network: Network, event: Event, origin: Int, start: Int) -> Bool {
+  event.readings.all(reading => {
+    travel = network.travel_time(origin, reading.site) else return reading.arrival is :unreached
+    reading.arrival is :at(time) and (i128(time) - start - travel).abs() <= event.tolerance
+  })
+}
+
 // Tries each start time in turn. No sample's readings are explained only by one beyond this range.
 fn starts(network: Network, event: Event, origin: Int) -> List<Int> {
   var found = List<Int>()
   for start in (event.started_at else -60)..=(event.started_at else 60) {
-    is_explained = event.readings.all(reading => {
-      travel = network.travel_time(origin, reading.site) else return reading.arrival is :unreached
-      reading.arrival is :at(time) and (time - start - travel).abs() <= event.tolerance
-    })
-
-    if is_explained { found.push(start) }
+    if explains(network, event, origin, start) { found.push(start) }
   }
 
   found
@@ -109,4 +111,56 @@ pub fn next_site(network: Network, event: Event) -> NextSite? {
 fn distance(one: Set<Int?>, other: Set<Int?>) -> Int? {
   (a, b) = (one.filter_map(time => time), other.filter_map(time => time))
   ((try a.min()) - (try b.min())).abs() + ((try a.max()) - (try b.max())).abs()
+}
+
+// The first and the last start that explain the readings. With a huge tolerance there are too many
+// to try, so this tries those at which the clock ends, or some reading is only just allowed.
+fn start_limits(network: Network, event: Event, origin: Int) -> (i128, i128)? {
+  var tries: List<i128> = [Int.min_value(), Int.max_value()]
+  for reading in event.readings {
+    :at(time) = reading.arrival else continue
+    travel = network.travel_time(origin, reading.site) else continue
+    tries.extend([i128(time) - travel - event.tolerance, i128(time) - travel + event.tolerance])
+  }
+
+  if event.started_at is some(start) { tries = [start] }
+  found =
+    tries.filter(start => Int.of(start) is some(time) and explains(network, event, origin, time))
+  (try found.min(), try found.max())
+}
+
+// The same as `candidates` and `next_site`, for times of any size.
+pub fn wide_location(network: Network, event: Event) -> Location {
+  origins = nodes(network.node_count).filter(node => start_limits(network, event, node) is not none)
+  var best: NextSite? = none, best_score = (0, i128(0))
+  for site in network.sites {
+    if event.readings.any(reading => reading.site == site) { continue }
+    arrivals = origins.map(origin => arrival_limits(network, event, origin, site))
+    var pairs = 0, spread: i128 = 0
+    for at, one in arrivals {
+      for other in arrivals[..at] {
+        if one is some((one_first, one_last)) and other is some((other_first, other_last)) {
+          gap = max(one_first, other_first) - min(one_last, other_last)
+          if gap > i128(event.tolerance) * 2 { pairs += 1 }
+          spread += (one_first - other_first).abs() + (one_last - other_last).abs()
+        } else if one != other {
+          pairs += 1
+        }
+      }
+    }
+
+    if (pairs, spread) > best_score {
+      best = NextSite { site, pairs_told_apart: pairs }
+      best_score = (pairs, spread)
+    }
+  }
+
+  Location { candidates: origins, next: best }
+}
+
+// When the signal could truly arrive at the site, at the earliest and at the latest.
+fn arrival_limits(network: Network, event: Event, origin: Int, site: Int) -> (i128, i128)? {
+  (first, last) = try start_limits(network, event, origin)
+  travel = try network.travel_time(origin, site)
+  (first + travel, last + travel)
 }

@@ -102,3 +102,29 @@ pub fn event(network: Network, seed: u64) -> Event {
 
   Event { origin, readings, tolerance, started_at: if rng.below(2) == 0 { start } else { none } }
 }
+
+// An event whose start, tolerance and errors are often at or near the ends of their ranges. Its
+// readings are within the tolerance. One that the clock couldn't show is left out.
+pub fn extreme_event(network: Network, seed: u64) -> Event {
+  var rng = random.new(seed), readings = List<Reading>()
+  (first, last) = (Int.min_value(), Int.max_value())
+  origin = rng.below(network.node_count)
+  start = [first + margin(edit rng), margin(edit rng), last - margin(edit rng)][rng.below(3)]
+  tolerance = [margin(edit rng), last / 2 + margin(edit rng), last - margin(edit rng)][rng.below(3)]
+  for _ in 0..rng.below(5) {
+    site = rng.choice(network.sites) else break
+    size = max(tolerance - margin(edit rng), 0)
+    error = [-size, 0, size][rng.below(3)]
+    if network.travel_time(origin, site) is some(travel) {
+      time = Int.of(i128(start) + travel + error) else continue
+      readings.push(Reading { site, arrival: :at(time) })
+    } else {
+      readings.push(Reading { site, arrival: :unreached })
+    }
+  }
+
+  Event { origin, readings, tolerance, started_at: if rng.below(2) == 0 { start } else { none } }
+}
+
+// A time that's about as long as a route in a small sample, or in a wide one.
+fn margin(edit rng: random.Rng) -> Int { rng.below([1, 8, 8, 1 << 34][rng.below(4)]) }
