@@ -98,3 +98,10 @@ pub spec fn Network.time(self, origin: Int, site: Int) -> TravelTime? {
     none
   }
 }
+
+// Whether these are nodes of a network of this size, in ascending order and with no repeats.
+pub spec fn are_ascending_nodes(nodes: [Int], node_count: Int) -> Bool {
+  (every node in nodes { 0 <= node < node_count }) and every j in 0..nodes.size {
+    every i in 0..j { nodes[i] < nodes[j] }
+  }
+}

@@ -57,6 +57,7 @@ pub fn Network.locate(self, readings: [Reading], tolerance: Int, started_at: Int
     }
   }
 
+  claim if succeeds { are_ascending_nodes(result.candidates, @node_count) }
   claim if succeeds and result.next is some(next) { @is_unread_site(next.site, readings) }
 
   if tolerance < 0 { fail :negative_tolerance }

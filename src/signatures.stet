@@ -39,17 +39,31 @@ pub spec fn Network.all_differ(self, sensors: [Int], start: StartTime) -> Bool {
 }
 
 // Whether two nodes share a group exactly when they look alike, and there are no groups if none do.
+// Only one list of groups passes.
 pub spec fn Network.lists_look_alikes(
   self,
   sensors: [Int],
   start: StartTime,
   groups: [List<Int>],
 ) -> Bool {
-  groups.is_empty() == @all_differ(sensors, start) and every a in 0..@node_count {
-    every b in 0..a {
-      @look_alike(sensors, start, a, b) == any group in groups { group.has(a) and group.has(b) }
+  are_tidy_groups(groups, @node_count)
+    and groups.is_empty() == @all_differ(sensors, start)
+    and every a in 0..@node_count {
+      every b in 0..a {
+        @look_alike(sensors, start, a, b) == any group in groups { group.has(a) and group.has(b) }
+      }
     }
-  }
+}
+
+// Whether each group has two or more nodes in ascending order, no node is in two groups, and the
+// groups are in the order of their first nodes.
+pub spec fn are_tidy_groups(groups: [List<Int>], node_count: Int) -> Bool {
+  (every group in groups { group.size > 1 and are_ascending_nodes(group, node_count) })
+    and every j in 0..groups.size {
+      every i in 0..j {
+        groups[i][0] < groups[j][0] and every node in groups[i] { not groups[j].has(node) }
+      }
+    }
 }
 
 // The groups of two or more nodes that these sensors can't tell apart. Each group is in ascending
@@ -76,6 +90,9 @@ type Signature {
 }
 
 type Signatures { start: StartTime, nodes: List<Signature> }
+  claim every a, node in @nodes {
+    0 <= node.label <= a and @nodes[node.label].label == node.label
+  }
 
 // With no sensors, all nodes look alike.
 fn Signatures.new(node_count: Size, start: StartTime) -> Signatures {
@@ -115,6 +132,10 @@ fn Signatures.with_sensor(self, network: Network, sensor: Int) -> Signatures {
   for node, signature in @nodes {
     invariant nodes.size == node
     invariant every a in 0..node {
+      0 <= nodes[a].label <= a and nodes[nodes[a].label].label == nodes[a].label
+    }
+
+    invariant every a in 0..node {
       nodes[a].reference == (@nodes[a].reference else network.time(a, sensor))
         and labels.get(@nodes[a].key(@start, network.time(a, sensor))) == nodes[a].label
     }
@@ -139,6 +160,7 @@ fn Signatures.groups(self) -> List<List<Int>> {
     }
   }
 
+  claim are_tidy_groups(result, @nodes.size)
   claim every group in result {
     group.size > 1
       and 0 <= group[0] < group[1] < @nodes.size
@@ -152,8 +174,9 @@ fn Signatures.groups(self) -> List<List<Int>> {
     }
 
     invariant every label, group in by_label {
-      (group.size < 2 or group[0] < group[1])
-        and every a in group { 0 <= a < node and @nodes[a].label == label }
+      are_ascending_nodes(group, node)
+        and (group.is_empty() or group[0] == label)
+        and every a in group { @nodes[a].label == label }
     }
 
     by_label[signature.label].push(node)
