@@ -5,8 +5,7 @@
 
 pub module
 
-import graph
 import parallel
 
-part src/network, src/signatures, src/placement, src/origins, src/next_site
-part proofs/signatures
+part src/network, src/routes, src/signatures, src/placement, src/origins, src/next_site
+part proofs/routes, proofs/signatures

@@ -5,6 +5,10 @@ part of locating
 // A pipe, a cable or a road. A signal crosses it either way, unless it's one-way.
 pub data Link { from: Int, to: Int, time: u32, is_one_way: Bool = false }
 
+pub spec fn Link.is_within(self, node_count: Int) -> Bool {
+  0 <= @from < node_count and 0 <= @to < node_count
+}
+
 pub type Problem = no_such_node(Int) | not_a_site(Int) | negative_tolerance | too_large
 
 Problem is Shown {
@@ -18,23 +22,40 @@ Problem is Shown {
   }
 }
 
+// The most nodes, and the most link directions, that a network may have.
+const max_count = 1 << 30
+
 // A route has fewer than 2^30 links, and each of them takes less than 2^32.
 pub type TravelTime = Int where 0 <= it <= 1 << 62
 
 // The table's mark for "no route". An optional would double the table's size.
 const no_route = -1
 
+type TableEntry = Int where no_route <= it <= 1 << 62
+
 pub type Network {
   pub readonly node_count: Size,
   // The nodes where a sensor is permitted, in ascending order.
   pub readonly sites: List<Int>,
   // Indexed by site and then by origin. A node that isn't a site has an empty row.
-  times: List<List<Int>>,
+  times: List<List<TableEntry>>,
 }
-  claim every site in @sites { 0 <= site < @times.size and @times[site].size == @node_count }
+  claim @times.size == @node_count <= max_count
+  claim are_ascending_nodes(@sites, @node_count)
+  claim every node, row in @times { (row.size == @node_count) == @sites.has(node) }
 
 // Works out the travel time from every node to every site, and keeps 8 bytes for each.
 pub fn Network.new(node_count: Size, links: [Link], sites: [Int]) -> Network fails Problem {
+  claim succeeds
+    == (node_count <= 1 << 30
+      and links.size + links.count(link => not link.is_one_way) <= 1 << 30
+      and (every link in links { link.is_within(node_count) })
+      and every site in sites { 0 <= site < node_count })
+
+  claim if succeeds { result.is_built_from(node_count, links, sites) }
+  claim never panics
+  claim terminates
+
   for link in links {
     check_node(link.from, node_count)
     check_node(link.to, node_count)
@@ -42,24 +63,26 @@ pub fn Network.new(node_count: Size, links: [Link], sites: [Int]) -> Network fai
 
   for site in sites { check_node(site, node_count) }
 
-  // The edges point against the signal, so that one search from a site reaches all its origins.
-  var edges = List<(Int, Int)>(), costs = List<u32>()
-  for link in links {
-    edges.push((link.to, link.from))
-    costs.push(link.time)
-    if not link.is_one_way {
-      edges.push((link.from, link.to))
-      costs.push(link.time)
-    }
-  }
+  direction_count = links.size + links.count(link => not link.is_one_way)
+  if node_count > max_count or direction_count > max_count { fail :too_large }
 
-  upstream = graph.Network.from_edges(node_count, edges) else fail :too_large
+  incoming = incoming_hops(node_count, links)
+  given_links: ProofOnly<List<Link>> = proof_only(links)
   permitted = Set.of(sites)
   times = parallel.filled_by(node_count, node => {
-    if permitted.has(node) { times_to(node, upstream, costs) } else { List<Int>() }
+    if permitted.has(node) { times_to(node, incoming, given_links) } else { List<TableEntry>() }
   })
 
   Network { node_count, sites: all_nodes(node_count).filter(node => permitted.has(node)), times }
+}
+
+// Whether the network has just these nodes and sites, and the quickest times by these links.
+pub spec fn Network.is_built_from(self, node_count: Int, links: [Link], sites: [Int]) -> Bool {
+  @node_count == node_count
+    and (every node: Int { @sites.has(node) == sites.has(node) })
+    and every site in sites {
+      every origin in 0..node_count { is_quickest(links, origin, site, @time(origin, site)) }
+    }
 }
 
 fn check_node(node: Int, node_count: Size) fails Problem {
@@ -68,16 +91,10 @@ fn check_node(node: Int, node_count: Size) fails Problem {
 
 fn all_nodes(node_count: Size) -> List<Int> { List.filled_by(node_count, node => node) }
 
-fn times_to(site: Size, upstream: graph.Network, costs: [u32]) -> List<Int> {
-  claim result.size == upstream.graph.node_count
-
-  // allow(slow-guard): The list that it checks has one item.
-  paths = upstream.shortest_paths([site], costs)
-  List.filled_by(upstream.graph.node_count, origin => paths.cost(origin) else no_route)
-}
-
 // Whether a sensor is permitted at this node.
 pub fn Network.is_site(self, node: Int) -> Bool {
+  claim result == @sites.has(node)
+
   0 <= node < @times.size and @times[node].size == @node_count
 }
 
