@@ -1,0 +1,80 @@
+// Rules about several calls together, in terms of the links and sites that the user supplied.
+import ./locating { Link, Network, Reading, TravelTime, is_quickest, may_be }
+
+// Whether an event at this origin and start time could have given the reading, by these links.
+pub spec fn could_give(
+  links: [Link],
+  origin: Int,
+  start: Int,
+  reading: Reading,
+  tolerance: Int,
+) -> Bool {
+  match reading.arrival {
+    :at(time) => any travel: TravelTime {
+      is_quickest(links, origin, reading.site, travel)
+        and -tolerance <= time - (start + travel) <= tolerance
+    }
+    :unreached => is_quickest(links, origin, reading.site, none)
+  }
+}
+
+// The true origin is never excluded, and each candidate could be the true origin.
+pub proof fn candidates_fit_the_links(
+  node_count: Size,
+  links: [Link],
+  sites: [Int],
+  readings: [Reading],
+  tolerance: Int,
+  started_at: Int?,
+  origin: Int,
+) {
+  require 0 <= origin < node_count
+  claim if Network.new(node_count, links, sites) returns network {
+    if network.locate(readings, tolerance, started_at) returns location {
+      location.candidates.has(origin) == any start: Int {
+        may_be(start, started_at)
+          and every reading in readings { could_give(links, origin, start, reading, tolerance) }
+      }
+    }
+  }
+
+  if Network.new(node_count, links, sites) returns network {
+    if network.locate(readings, tolerance, started_at) returns _ {
+      prove every start: Int {
+        network.explains(readings, tolerance, origin, start)
+          == every reading in readings { could_give(links, origin, start, reading, tolerance) }
+      } by {
+        table_explains_as_links_do(network, links, readings, tolerance, origin, start)
+      }
+    }
+  }
+}
+
+proof fn table_explains_as_links_do(
+  network: Network,
+  links: [Link],
+  readings: [Reading],
+  tolerance: Int,
+  origin: Int,
+  start: Int,
+) {
+  require every reading in readings {
+    is_quickest(links, origin, reading.site, network.time(origin, reading.site))
+  }
+
+  claim network.explains(readings, tolerance, origin, start)
+    == every reading in readings { could_give(links, origin, start, reading, tolerance) }
+
+  prove every reading in readings {
+    every time: TravelTime? {
+      is_quickest(links, origin, reading.site, time) == (time == network.time(origin, reading.site))
+    }
+  } by {
+    one_time_is_quickest(links, origin, reading.site, network.time(origin, reading.site))
+  }
+}
+
+proof fn one_time_is_quickest(links: [Link], from: Int, to: Int, time: TravelTime?) {
+  require is_quickest(links, from, to, time)
+  claim every other: TravelTime? { is_quickest(links, from, to, other) == (other == time) }
+}
