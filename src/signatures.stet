@@ -89,27 +89,40 @@ type Signature {
   reference: TravelTime?,
 }
 
-type Signatures { start: StartTime, nodes: List<Signature> }
+type Signatures { start: StartTime, nodes: List<Signature>, sensors: ProofOnly<List<Int>> }
   claim every a, node in @nodes {
     0 <= node.label <= a and @nodes[node.label].label == node.label
   }
 
 // With no sensors, all nodes look alike.
 fn Signatures.new(node_count: Size, start: StartTime) -> Signatures {
-  Signatures { start, nodes: List.filled(node_count, Signature { label: 0, reference: none }) }
+  Signatures {
+    start,
+    nodes: List.filled(node_count, Signature { label: 0, reference: none }),
+    sensors: proof_only([]),
+  }
 }
 
 fn Network.signatures(self, sensors: [Int], start: StartTime) -> Signatures {
-  claim result.start == start and @has_signatures(sensors, result)
+  proved require is_subset(sensors, @sites)
+  claim result.start == start and result.sensors == sensors and @are_true(result)
 
-  var signatures = Signatures.new(@node_count, start)
+  Signatures.new(@node_count, start).with_sensors(self, sensors)
+}
+
+fn Signatures.with_sensors(self, network: Network, sensors: [Int]) -> Signatures {
+  proved require network.are_true(self), is_subset(sensors, network.sites)
+  claim result.start == @start and result.sensors == @sensors + sensors and network.are_true(result)
+
+  var signatures = copy self
   for at, sensor in sensors {
-    // The signatures are right for the sensors so far.
-    invariant signatures.start == start and @has_signatures(sensors[..at], signatures)
+    invariant signatures.start == @start
+      and signatures.sensors == @sensors + sensors[..at]
+      and network.are_true(signatures)
 
     spec before = signatures
-    signatures = signatures.with_sensor(self, sensor)
-    proof sensor_keeps_signatures(self, sensors[..at], sensor, before, signatures)
+    signatures = signatures.with_sensor(network, sensor)
+    proof sensor_keeps_signatures(network, before.sensors, sensor, before, signatures)
   }
 
   signatures
@@ -126,7 +139,7 @@ fn Signature.clue(self, start: StartTime, travel_time: TravelTime?) -> Int? {
 }
 
 fn Signatures.with_sensor(self, network: Network, sensor: Int) -> Signatures {
-  claim is_split_by(network, sensor, self, result)
+  claim is_split_by(network, sensor, self, result) and result.sensors == @sensors + [sensor]
 
   var labels = Map<(Int, Int?), Int>(), nodes = List<Signature>()
   for node, signature in @nodes {
@@ -149,7 +162,7 @@ fn Signatures.with_sensor(self, network: Network, sensor: Int) -> Signatures {
     nodes.push(Signature { label, reference: signature.reference else time })
   }
 
-  Signatures { start: @start, nodes }
+  Signatures { start: @start, nodes, sensors: proof_only(@sensors + [sensor]) }
 }
 
 // The nodes of each signature that more than one node has.

@@ -1,0 +1,141 @@
+// Why counting the distinct signatures shows whether a set of sensors is enough, and why none
+// that's kept can be spared.
+
+part of locating
+
+// Whether these are the signatures that their sensors give, and those are at permitted sites.
+spec fn Network.are_true(self, signatures: Signatures) -> Bool {
+  @has_signatures(signatures.sensors, signatures) and is_subset(signatures.sensors, @sites)
+}
+
+spec fn Signatures.label_count(self) -> Int {
+  range_list(0, @nodes.size).count(node => @nodes[node].label == node)
+}
+
+// Whether sensors are enough exactly when they give this many distinct signatures, and none give
+// more.
+spec fn Network.is_goal(self, start: StartTime, goal: Int) -> Bool {
+  opaque
+  every signatures: Signatures {
+    if signatures.start == start and @are_true(signatures) {
+      signatures.label_count() <= goal
+        and (signatures.label_count() == goal) == @are_enough(signatures.sensors, start)
+    }
+  }
+}
+
+proof fn fewer_sensors_see_less(network: Network, fewer: [Int], more: [Int], start: StartTime) {
+  require is_subset(fewer, more)
+  claim every a in 0..network.node_count {
+    every b in 0..network.node_count {
+      if network.look_alike(more, start, a, b) { network.look_alike(fewer, start, a, b) }
+    }
+  }
+
+  claim if network.are_enough(fewer, start) { network.are_enough(more, start) }
+}
+
+proof fn enough_is_as_complete(network: Network, sensors: [Int], start: StartTime) {
+  require is_subset(sensors, network.sites), network.are_enough(sensors, start)
+  claim network.all_differ(sensors, start) == network.all_differ(network.sites, start)
+
+  fewer_sensors_see_less(network, sensors, network.sites, start)
+}
+
+// If `fine` only splits the labels of `coarse`, it has more labels unless it splits none.
+proof fn splitting_adds_labels(coarse: Signatures, fine: Signatures) {
+  require coarse.nodes.size == fine.nodes.size, refines(fine, coarse)
+  claim coarse.label_count() <= fine.label_count()
+  claim (coarse.label_count() == fine.label_count()) == refines(coarse, fine)
+
+  nodes = range_list(0, fine.nodes.size)
+  prove every a in nodes {
+    if coarse.nodes[a].label == a { fine.nodes[a].label == a }
+  }
+
+  count_grows(
+    nodes,
+    a => 0 <= a < coarse.nodes.size and coarse.nodes[a].label == a,
+    a => 0 <= a < fine.nodes.size and fine.nodes[a].label == a,
+  )
+}
+
+spec fn refines(fine: Signatures, coarse: Signatures) -> Bool {
+  fine.nodes.size == coarse.nodes.size and every a in 0..fine.nodes.size {
+    every b in 0..fine.nodes.size {
+      if fine.nodes[a].label == fine.nodes[b].label {
+        coarse.nodes[a].label == coarse.nodes[b].label
+      }
+    }
+  }
+}
+
+proof fn count_grows<T: Exact>(items: [T], strict: fn(T) -> Bool, loose: fn(T) -> Bool) {
+  require every item in items {
+    if strict(item) { loose(item) }
+  }
+
+  claim items.count(strict) <= items.count(loose)
+  claim (items.count(strict) == items.count(loose))
+    == every item in items { strict(item) == loose(item) }
+}
+
+proof fn all_sites_set_the_goal(network: Network, at_best: Signatures) {
+  require network.has_signatures(network.sites, at_best)
+  claim network.is_goal(at_best.start, at_best.label_count())
+
+  prove every signatures: Signatures {
+    if signatures.start == at_best.start and network.are_true(signatures) {
+      signatures.label_count() <= at_best.label_count()
+        and (signatures.label_count() == at_best.label_count())
+          == network.are_enough(signatures.sensors, at_best.start)
+    }
+  } by {
+    fewer_sensors_see_less(network, signatures.sensors, network.sites, at_best.start)
+    splitting_adds_labels(signatures, at_best)
+  }
+}
+
+proof fn goal_decides(network: Network, signatures: Signatures, goal: Int) {
+  require network.is_goal(signatures.start, goal), network.are_true(signatures)
+  claim signatures.label_count() <= goal
+  claim (signatures.label_count() == goal)
+    == network.are_enough(signatures.sensors, signatures.start)
+}
+
+// Whether none of the sensors can be spared, even with the help of the others.
+spec fn Network.are_all_needed(self, sensors: [Int], others: [Int], start: StartTime) -> Bool {
+  every at in 0..sensors.size { not @are_enough(others + sensors.without(at), start) }
+}
+
+// An earlier sensor that was needed beside all the later ones is still needed beside some of them.
+proof fn halves_are_needed(
+  network: Network,
+  others: [Int],
+  later: [Int],
+  kept: [Int],
+  kept_later: [Int],
+  start: StartTime,
+) {
+  require network.are_all_needed(kept, others + later, start)
+  require network.are_all_needed(kept_later, others + kept, start), is_subset(kept_later, later)
+  claim network.are_all_needed(kept + kept_later, others, start)
+
+  prove every at in 0..kept.size {
+    not network.are_enough(others + (kept + kept_later).without(at), start)
+  } by {
+    fewer_sensors_see_less(
+      network,
+      others + (kept + kept_later).without(at),
+      others + later + kept.without(at),
+      start,
+    )
+  }
+
+  prove every at in kept.size..kept.size + kept_later.size {
+    not network.are_enough(others + (kept + kept_later).without(at), start)
+  } by {
+    prove others + (kept + kept_later).without(at)
+      == others + kept + kept_later.without(at - kept.size)
+  }
+}
