@@ -8,4 +8,4 @@ pub module
 import parallel
 
 part src/network, src/routes, src/signatures, src/placement, src/origins, src/next_site
-part proofs/routes, proofs/signatures, proofs/placement
+part proofs/routes, proofs/signatures, proofs/pairs, proofs/placement, proofs/next_site

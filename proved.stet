@@ -50,6 +50,21 @@ pub proof fn candidates_fit_the_links(
   }
 }
 
+// When a site is sure to tell two nodes apart, no reading there leaves both as candidates.
+pub proof fn sure_pair_is_told_apart(
+  network: Network,
+  readings: [Reading],
+  extra: Reading,
+  tolerance: Int,
+  started_at: Int?,
+  a: Int,
+  b: Int,
+) {
+  require not network.may_read_alike(readings, tolerance, started_at, extra.site, a, b)
+  claim not (network.is_candidate(readings + [extra], tolerance, started_at, a)
+    and network.is_candidate(readings + [extra], tolerance, started_at, b))
+}
+
 proof fn table_explains_as_links_do(
   network: Network,
   links: [Link],

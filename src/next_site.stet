@@ -9,52 +9,222 @@ pub data NextSite {
   pairs_told_apart: Int,
 }
 
-// `spread` adds up how far apart the readings are that each pair of candidates could give.
-type Score { pairs_told_apart: Int, spread: i128 }
+// Whether a reading at the site could be the same for events at a and b that explain the readings.
+pub spec fn Network.may_read_alike(
+  self,
+  readings: [Reading],
+  tolerance: Int,
+  started_at: Int?,
+  site: Int,
+  a: Int,
+  b: Int,
+) -> Bool {
+  if @time(a, site) is some(from_a) and @time(b, site) is some(from_b) {
+    any start_a: Int {
+      any start_b: Int {
+        may_be(start_a, started_at)
+          and @explains(readings, tolerance, a, start_a)
+          and may_be(start_b, started_at)
+          and @explains(readings, tolerance, b, start_b)
+          and -2 * tolerance <= (start_a + from_a) - (start_b + from_b) <= 2 * tolerance
+      }
+    }
+  } else {
+    @time(a, site) is none and @time(b, site) is none
+  }
+}
 
-// The best site that has no reading yet, unless each of them would read the same for all the
-// candidates. `starts` has each node's possible start times, or none if it isn't a candidate.
-fn Network.next_site(self, readings: [Reading], tolerance: Int, starts: [Window?]) -> NextSite? {
-  claim if result is some(next) { @is_unread_site(next.site, readings) }
+// How many pairs of the candidates a reading at the site is sure to tell apart.
+pub spec fn Network.pairs_told_apart(
+  self,
+  readings: [Reading],
+  tolerance: Int,
+  started_at: Int?,
+  candidates: [Int],
+  site: Int,
+) -> Int {
+  opaque
+  pair_count(candidates, (a, b) => not @may_read_alike(readings, tolerance, started_at, site, a, b))
+}
 
-  candidates = all_nodes(starts.size).filter_map(node => starts[node].map(start => (node, start)))
-  read_sites = Set.of(readings.map(reading => reading.site))
-  unread = @sites.filter(site => not read_sites.has(site))
-  scores = parallel.map(unread, site => @score(site, candidates, tolerance))
-  best = try scores.find_min_by(score => (-score.pairs_told_apart, -score.spread))
-  if scores[best] == Score { pairs_told_apart: 0, spread: 0 } { return none }
-  NextSite { site: unread[best], pairs_told_apart: scores[best].pairs_told_apart }
+// Whether any readings from the unread sites would keep all of these candidates, or none of them.
+pub spec fn Network.cannot_narrow(
+  self,
+  readings: [Reading],
+  tolerance: Int,
+  started_at: Int?,
+  candidates: [Int],
+) -> Bool {
+  opaque
+  every more: List<Reading> {
+    if every reading in more { @is_unread_site(reading.site, readings) } {
+      every a in candidates {
+        every b in candidates {
+          @is_candidate(readings + more, tolerance, started_at, a)
+            == @is_candidate(readings + more, tolerance, started_at, b)
+        }
+      }
+    }
+  }
+}
+
+// Whether the suggestion is an unread site with a true count that no site beats, or is missing when
+// no unread site can help.
+pub spec fn Network.is_best_next(
+  self,
+  readings: [Reading],
+  tolerance: Int,
+  started_at: Int?,
+  candidates: [Int],
+  next: NextSite?,
+) -> Bool {
+  most = next?.pairs_told_apart else 0
+  (every site in @sites {
+    @pairs_told_apart(readings, tolerance, started_at, candidates, site) <= most
+  })
+    and if next is some(best) {
+      @is_unread_site(best.site, readings)
+        and @pairs_told_apart(readings, tolerance, started_at, candidates, best.site) == most
+    } else {
+      @cannot_narrow(readings, tolerance, started_at, candidates)
+    }
 }
 
 pub spec fn Network.is_unread_site(self, site: Int, readings: [Reading]) -> Bool {
   @sites.has(site) and every reading in readings { reading.site != site }
 }
 
-fn Network.score(self, site: Int, candidates: [(Int, Window)], tolerance: Int) -> Score {
-  // The ends of the window in which a reading could fall, for each candidate that the site hears.
-  var earliest = List<i128>(), latest = List<i128>()
-  for (origin, start) in candidates {
-    travel = @travel_time(origin, site) else continue
-    earliest.push(start.earliest + travel - tolerance)
-    latest.push(start.latest + travel + tolerance)
+// `spread` adds up how far apart the readings are that each pair of candidates could give.
+type Score { pairs_told_apart: Int, spread: i128 } where pairs_told_apart >= 0, spread >= 0
+
+// The best site that has no reading yet, unless each of them would read the same for all the
+// candidates.
+fn Network.next_site(
+  self,
+  readings: [Reading],
+  tolerance: Tolerance,
+  started_at: Int?,
+  candidates: [Candidate],
+) -> NextSite? {
+  proved require @have_their_starts(readings, tolerance, started_at, candidates)
+  claim @is_best_next(readings, tolerance, started_at, origins_of(candidates), result)
+
+  read_sites = Set.of(readings.map(reading => reading.site))
+  unread = @sites.filter(site => not read_sites.has(site))
+  scores = parallel.map(unread, site => @score(site, candidates, tolerance))
+  prove every site in @sites { unread.has(site) == @is_unread_site(site, readings) }
+  prove every at, site in unread { @is_score(site, candidates, tolerance, scores[at]) }
+  prove every at, site in unread {
+    scores[at].pairs_told_apart
+      == @pairs_told_apart(readings, tolerance, started_at, origins_of(candidates), site)
+  } by {
+    score_counts_pairs(self, readings, tolerance, started_at, candidates, site, scores[at])
   }
 
+  prove every site in @sites {
+    if not unread.has(site) {
+      @pairs_told_apart(readings, tolerance, started_at, origins_of(candidates), site) == 0
+    }
+  } by {
+    read_site_tells_nothing(self, readings, tolerance, started_at, candidates, site)
+  }
+
+  if find_best(scores) is some(best) {
+    return NextSite { site: unread[best], pairs_told_apart: scores[best].pairs_told_apart }
+  }
+
+  prove every site in unread { @have_one_window(site, tolerance, candidates) }
+  proof one_window_cannot_narrow(self, readings, tolerance, started_at, candidates)
+  none
+}
+
+// The position of the first of the best scores, unless they're all nothing.
+fn find_best(scores: [Score]) -> Int? {
+  claim if result is some(best) {
+    0 <= best < scores.size
+      and every score in scores { score.pairs_told_apart <= scores[best].pairs_told_apart }
+  } else {
+    every score in scores { score.pairs_told_apart == 0 and score.spread == 0 }
+  }
+
+  best = try scores.find_min_by(score => (-score.pairs_told_apart, -score.spread))
+  if scores[best] == Score { pairs_told_apart: 0, spread: 0 } { none } else { best }
+}
+
+fn Network.score(self, site: Int, candidates: [Candidate], tolerance: Tolerance) -> Score {
+  claim @is_score(site, candidates, tolerance, result)
+
+  // The ends of the window in which a reading could fall, for each candidate that the site hears.
+  var earliest = List<i128>(), latest = List<i128>()
+  for at, candidate in candidates {
+    invariant earliest == candidates[..at].filter_map(each => @first_reading(site, tolerance, each))
+    invariant latest == candidates[..at].filter_map(each => @last_reading(site, tolerance, each))
+
+    travel = @travel_time(candidate.origin, site) else continue
+    earliest.push(i128(candidate.starts.earliest) + travel - tolerance)
+    latest.push(i128(candidate.starts.latest) + travel + tolerance)
+  }
+
+  proof apart_pairs_are_gaps(
+    candidates,
+    each => @first_reading(site, tolerance, each),
+    each => @last_reading(site, tolerance, each),
+    (a, b) => @have_no_overlap(site, tolerance, a, b),
+  )
+  spec unsorted = (earliest, latest)
   earliest.sort()
   latest.sort()
+  proof order_keeps_gap_count(earliest, latest, unsorted.0, unsorted.1)
   with_one_unheard = earliest.size * (candidates.size - earliest.size)
-  with_no_overlap = earliest.sum(opening => latest.partition_point(closing => closing < opening))
   Score {
-    pairs_told_apart: with_one_unheard + with_no_overlap,
+    pairs_told_apart: with_one_unheard + count_gaps(earliest, latest),
     spread: total_difference(earliest) + total_difference(latest),
   }
 }
 
+// How many ways there are to take a window that closes before another opens.
+fn count_gaps(openings: [i128], closings: [i128]) -> Int {
+  proved require closings.sorted((a, b) => a < b)
+  claim result == gap_count(openings, closings)
+
+  var gaps = 0
+  for at, opening in openings {
+    invariant gaps == gap_count(openings[..at], closings)
+
+    closed = closings.partition_point(closing => closing < opening)
+    proof count_of_prefix(closings, closed, closing => closing < opening)
+    gaps += closed
+  }
+
+  gaps
+}
+
 // Adds up the difference between each pair of these times, which are in ascending order.
 fn total_difference(times: [i128]) -> i128 {
+  proved require times.is_sorted()
+  claim result >= 0
+    and if result == 0 {
+      every time in times { time == times[0] }
+    }
+
   var total: i128 = 0
   for at in 1..times.size {
+    invariant total >= 0
+      and if total == 0 {
+        every i in 0..min(at, times.size) { times[i] == times[0] }
+      }
+
     total += (times[at] - times[at - 1]) * at * (times.size - at)
   }
 
   total
+}
+
+// How many pairs of these items pass the test.
+pub spec fn pair_count<T: Exact>(items: [T], test: fn(T, T) -> Bool) -> Int {
+  claim 0 <= result <= items.size * items.size
+
+  if items.size == 0 { return 0 }
+  (rest, last) = (items[..items.size - 1], items[items.size - 1])
+  pair_count(rest, test) + rest.count(other => test(other, last))
 }

@@ -15,6 +15,12 @@ test "no site is suggested if none could help" {
   expect star.locate(heard([(1, 20)]), 0, 0) == Location { candidates: [2, 3], next: none }
 }
 
+test "with an unknown start, a first reading is suggested even if no second one could follow" {
+  network = line(3, [0])
+  expect network.locate([], 0, none).next == NextSite { site: 0, pairs_told_apart: 0 }
+  expect network.locate(heard([(0, 50)]), 0, none) == Location { candidates: nodes(3), next: none }
+}
+
 test "if no site is sure to help, the one where the candidates differ most is suggested" {
   // A reading of 20 at site 4 would fit all four candidates, but one of 0 would only fit node 3.
   links = even_links([(1, 2), (2, 3), (3, 4), (2, 0)]) + [Link { from: 2, to: 5, time: 50 }]

@@ -12,7 +12,7 @@ pub data Location {
   // The nodes that fit all the readings, in ascending order. If there are none, some reading is
   // outside the tolerance, or the travel times are wrong.
   candidates: List<Int>,
-  // The best extra place to measure, or none if the other sites can't narrow the candidates.
+  // The best extra place to measure. If it's none, the unread sites can't narrow the candidates.
   next: NextSite?,
 }
 
@@ -58,27 +58,49 @@ pub fn Network.locate(self, readings: [Reading], tolerance: Int, started_at: Int
   }
 
   claim if succeeds { are_ascending_nodes(result.candidates, @node_count) }
-  claim if succeeds and result.next is some(next) { @is_unread_site(next.site, readings) }
+  claim if succeeds {
+    @is_best_next(readings, tolerance, started_at, result.candidates, result.next)
+  }
 
   if tolerance < 0 { fail :negative_tolerance }
   for reading in readings {
     if not @is_site(reading.site) { fail :not_a_site(reading.site) }
   }
 
-  starts =
-    List.filled_by(@node_count, origin => @possible_starts(readings, tolerance, origin, started_at))
+  var candidates = List<Candidate>()
+  for origin in 0..@node_count {
+    invariant are_ascending_nodes(origins_of(candidates), origin)
+    invariant @have_their_starts(readings, tolerance, started_at, candidates)
+    invariant every node in 0..origin {
+      if @is_candidate(readings, tolerance, started_at, node) { origins_of(candidates).has(node) }
+    }
+
+    starts = @possible_starts(readings, tolerance, origin, started_at) else continue
+    candidates.push(Candidate { origin, starts })
+  }
 
   // A candidate's earliest possible start is one that explains the readings.
-  prove every origin in 0..@node_count {
-    if starts[origin] is some(window) {
-      may_be(Int(window.earliest), started_at)
-        and @explains(readings, tolerance, origin, Int(window.earliest))
-    }
+  prove every candidate in candidates {
+    may_be(candidate.starts.earliest, started_at)
+      and @explains(readings, tolerance, candidate.origin, candidate.starts.earliest)
   }
 
   Location {
-    candidates: all_nodes(@node_count).filter(origin => starts[origin] is not none),
-    next: @next_site(readings, tolerance, starts),
+    candidates: candidates.map(candidate => candidate.origin),
+    next: @next_site(readings, tolerance, started_at, candidates),
+  }
+}
+
+// Whether an event at this origin could have given all the readings.
+pub spec fn Network.is_candidate(
+  self,
+  readings: [Reading],
+  tolerance: Int,
+  started_at: Int?,
+  origin: Int,
+) -> Bool {
+  any start: Int {
+    may_be(start, started_at) and @explains(readings, tolerance, origin, start)
   }
 }
 
@@ -86,28 +108,27 @@ pub spec fn may_be(start: Int, started_at: Int?) -> Bool {
   started_at is none or started_at == start
 }
 
-// A span of time that includes both its ends. They're wide so that no reading can overflow them.
-type Window { earliest: i128, latest: i128 }
+type Tolerance = Int where it >= 0
+
+// A span of time that includes both its ends.
+type Window { earliest: Int, latest: Int } where earliest <= latest
+
+type Candidate { origin: Int, starts: Window }
 
 // The start times at which an event at this origin explains the readings, if there are any.
 fn Network.possible_starts(
   self,
   readings: [Reading],
-  tolerance: Int,
+  tolerance: Tolerance,
   origin: Int,
   started_at: Int?,
 ) -> Window? {
-  claim if result is some(window) {
-    Int.min_value() <= window.earliest <= window.latest <= Int.max_value()
-      and may_be(Int(window.earliest), started_at)
-      and @explains(readings, tolerance, origin, Int(window.earliest))
-  }
-
   claim every start: Int {
     (result is some(window) and window.earliest <= start <= window.latest)
       == (may_be(start, started_at) and @explains(readings, tolerance, origin, start))
   }
 
+  // These are wide so that no reading can overflow them.
   var earliest = i128(started_at else Int.min_value())
   var latest = i128(started_at else Int.max_value())
   for at, reading in readings {
@@ -128,5 +149,5 @@ fn Network.possible_starts(
     }
   }
 
-  Window { earliest, latest }
+  Window { earliest: Int(earliest), latest: Int(latest) }
 }
