@@ -8,4 +8,9 @@ pub module
 import parallel
 
 part src/network, src/routes, src/signatures, src/placement, src/origins, src/next_site
-part proofs/routes, proofs/signatures, proofs/pairs, proofs/placement, proofs/next_site
+part proofs/routes
+part proofs/signatures
+part proofs/pairs
+part proofs/placement
+part proofs/picks
+part proofs/next_site

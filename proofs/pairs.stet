@@ -152,3 +152,133 @@ proof fn count_of_prefix<T: Exact>(items: [T], size: Int, test: fn(T) -> Bool) {
   require 0 <= size <= items.size, every at, item in items { test(item) == (at < size) }
   claim items.count(test) == size
 }
+
+proof fn uncounted_pair(count: Int, a: Int, b: Int, test: fn(Int, Int) -> Bool) {
+  require 0 <= a < b < count, pair_count(range_list(0, count), test) == 0
+  claim not test(a, b)
+
+  no_pairs(range_list(0, count), test)
+  prove range_list(0, count)[a] == a and range_list(0, count)[b] == b
+}
+
+proof fn fewer_pairs<T: Exact>(items: [T], strict: fn(T, T) -> Bool, loose: fn(T, T) -> Bool) {
+  require every a in items {
+    every b in items {
+      if strict(a, b) { loose(a, b) }
+    }
+  }
+
+  claim pair_count(items, strict) <= pair_count(items, loose)
+
+  if items.size > 0 { fewer_pairs(items[..items.size - 1], strict, loose) }
+}
+
+proof fn pairs_agree<T: Exact>(items: [T], one: fn(T, T) -> Bool, other: fn(T, T) -> Bool) {
+  require every a in items {
+    every b in items { one(a, b) == other(a, b) }
+  }
+
+  claim pair_count(items, one) == pair_count(items, other)
+
+  fewer_pairs(items, one, other)
+  fewer_pairs(items, other, one)
+}
+
+proof fn pairs_add_up<T: Exact>(
+  items: [T],
+  one: fn(T, T) -> Bool,
+  other: fn(T, T) -> Bool,
+  either: fn(T, T) -> Bool,
+) {
+  require every a in items {
+    every b in items { Int(either(a, b)) == Int(one(a, b)) + Int(other(a, b)) }
+  }
+
+  claim pair_count(items, either) == pair_count(items, one) + pair_count(items, other)
+
+  if items.size > 0 { pairs_add_up(items[..items.size - 1], one, other, either) }
+}
+
+proof fn pairs_of_filtered<T: Exact>(
+  items: [T],
+  is_kept: fn(T) -> Bool,
+  test: fn(T, T) -> Bool,
+  whole_test: fn(T, T) -> Bool,
+) {
+  require every a in items {
+    every b in items {
+      whole_test(a, b) == (is_kept(a) and is_kept(b) and test(a, b))
+    }
+  }
+
+  claim pair_count(items, whole_test) == pair_count(items.filter(is_kept), test)
+
+  if items.size == 0 { return }
+  (rest, last) = (items[..items.size - 1], items[items.size - 1])
+  pairs_of_filtered(rest, is_kept, test, whole_test)
+  prove identical(
+    items.filter(is_kept),
+    rest.filter(is_kept) + if is_kept(last) { [last] } else { [] },
+  )
+  prove rest.count(other => whole_test(other, last))
+    == if is_kept(last) { rest.filter(is_kept).count(other => test(other, last)) } else { 0 }
+}
+
+spec fn share_a_group(groups: [List<Int>], a: Int, b: Int) -> Bool {
+  any group in groups { group.has(a) and group.has(b) }
+}
+
+proof fn pairs_by_group(
+  count: Int,
+  groups: [List<Int>],
+  test: fn(Int, Int) -> Bool,
+  whole_test: fn(Int, Int) -> Bool,
+) {
+  require are_tidy_groups(groups, count)
+  require every a in 0..count {
+    every b in 0..count {
+      whole_test(a, b) == (share_a_group(groups, a, b) and test(a, b))
+    }
+  }
+
+  claim pair_count(range_list(0, count), whole_test) == groups.sum(group => pair_count(group, test))
+
+  pairs_in_groups(count, groups, test)
+  pairs_agree(
+    range_list(0, count),
+    whole_test,
+    (a, b) => share_a_group(groups, a, b) and test(a, b),
+  )
+}
+
+proof fn pairs_in_groups(count: Int, groups: [List<Int>], test: fn(Int, Int) -> Bool) {
+  require are_tidy_groups(groups, count)
+  claim pair_count(range_list(0, count), (a, b) => share_a_group(groups, a, b) and test(a, b))
+    == groups.sum(group => pair_count(group, test))
+
+  nodes = range_list(0, count)
+  if groups.size == 0 {
+    no_pairs(nodes, (a, b) => share_a_group(groups, a, b) and test(a, b))
+    return
+  }
+
+  (rest, last) = (groups[..groups.size - 1], groups[groups.size - 1])
+  pairs_in_groups(count, rest, test)
+  pairs_add_up(
+    nodes,
+    (a, b) => share_a_group(rest, a, b) and test(a, b),
+    (a, b) => last.has(a) and last.has(b) and test(a, b),
+    (a, b) => share_a_group(groups, a, b) and test(a, b),
+  )
+  pairs_of_filtered(
+    nodes,
+    node => last.has(node),
+    test,
+    (a, b) => last.has(a) and last.has(b) and test(a, b),
+  )
+  prove every node in last {
+    nodes[node] == node and nodes.filter(each => last.has(each)).has(node)
+  }
+
+  same_members_sorted(nodes.filter(node => last.has(node)), last, (a, b) => a < b)
+}

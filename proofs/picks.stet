@@ -1,0 +1,233 @@
+// Why the gains that the search works out, or remembers, pick the best site, and why there's always
+// one to pick.
+
+part of locating
+
+spec fn Network.clue_at(self, signatures: Signatures, site: Int, node: Int) -> Int? {
+  (try signatures.nodes.get(node)).clue(signatures.start, @time(node, site))
+}
+
+// Whether the two nodes share a label, and would no longer do so with a sensor at the site.
+spec fn Network.splits(self, signatures: Signatures, site: Int, a: Int, b: Int) -> Bool {
+  0 <= a < signatures.nodes.size
+    and 0 <= b < signatures.nodes.size
+    and signatures.nodes[a].label == signatures.nodes[b].label
+    and @clue_at(signatures, site, a) != @clue_at(signatures, site, b)
+}
+
+spec fn Network.split_count(self, signatures: Signatures, site: Int) -> Int {
+  opaque
+
+  claim result >= 0
+
+  pair_count(range_list(0, @node_count), (a, b) => @splits(signatures, site, a, b))
+}
+
+// Whether these are the groups of two or more nodes that share a label.
+spec fn Signatures.has_groups(self, groups: [List<Int>]) -> Bool {
+  are_tidy_groups(groups, @nodes.size) and every a in 0..@nodes.size {
+    every b in 0..a {
+      (@nodes[a].label == @nodes[b].label) == any group in groups { group.has(a) and group.has(b) }
+    }
+  }
+}
+
+spec fn Network.are_bounds(self, signatures: Signatures, gains: [Int]) -> Bool {
+  gains.is_empty()
+    or (gains.size == @sites.size
+      and every at, site in @sites { @split_count(signatures, site) <= gains[at] })
+}
+
+proof fn groups_have_every_split(
+  network: Network,
+  signatures: Signatures,
+  site: Int,
+  groups: [List<Int>],
+) {
+  require signatures.nodes.size == network.node_count, signatures.has_groups(groups)
+  claim network.split_count(signatures, site) == groups.sum(
+    group => pair_count(
+      group,
+      (a, b) => network.clue_at(signatures, site, a) != network.clue_at(signatures, site, b),
+    )
+  )
+
+  pairs_by_group(
+    network.node_count,
+    groups,
+    (a, b) => network.clue_at(signatures, site, a) != network.clue_at(signatures, site, b),
+    (a, b) => network.splits(signatures, site, a, b),
+  )
+}
+
+proof fn splits_are_gained(network: Network, signatures: Signatures, site: Int) {
+  require network.are_true(signatures)
+  claim network.split_count(signatures, site)
+    == network.pairs_gained(signatures.sensors, signatures.start, site)
+
+  (sensors, start, nodes) =
+    (signatures.sensors, signatures.start, range_list(0, network.node_count))
+  prove every a in 0..network.node_count {
+    every b in 0..network.node_count {
+      network.splits(signatures, site, a, b) == network.is_gained(sensors, start, site, a, b)
+    }
+  } by {
+    split_is_gained(network, signatures, site, a, b)
+  }
+
+  pairs_agree(
+    nodes,
+    (a, b) => network.splits(signatures, site, a, b),
+    (a, b) => network.is_gained(sensors, start, site, a, b),
+  )
+}
+
+proof fn split_is_gained(network: Network, signatures: Signatures, site: Int, a: Int, b: Int) {
+  require network.are_true(signatures), 0 <= a < network.node_count, 0 <= b < network.node_count
+  claim network.splits(signatures, site, a, b)
+    == network.is_gained(signatures.sensors, signatures.start, site, a, b)
+
+  (of_a, of_b, start) = (signatures.nodes[a], signatures.nodes[b], signatures.start)
+  is_alike = of_a.key(start, network.time(a, site)) == of_b.key(start, network.time(b, site))
+  new_a = Signature { label: 0, reference: of_a.reference else network.time(a, site) }
+  new_b = Signature {
+    label: if is_alike { 0 } else { 1 },
+    reference: of_b.reference else network.time(b, site),
+  }
+
+  sensor_keeps_labels(network, signatures.sensors, site, start, a, b, of_a, of_b, new_a, new_b)
+}
+
+proof fn sensor_keeps_bounds(
+  network: Network,
+  sensor: Int,
+  before: Signatures,
+  after: Signatures,
+  gains: [Int],
+) {
+  require network.are_bounds(before, gains), is_split_by(network, sensor, before, after)
+  require before.start is :known or after.unheard_nodes().size >= before.unheard_nodes().size
+  claim network.are_bounds(after, gains)
+
+  count_grows(
+    range_list(0, before.nodes.size),
+    node => after.is_unheard(node),
+    node => before.is_unheard(node),
+  )
+  prove every node in 0..before.nodes.size {
+    before.start is :known or after.is_unheard(node) == before.is_unheard(node)
+  }
+
+  prove every site in network.sites {
+    network.split_count(after, site) <= network.split_count(before, site)
+  } by {
+    fewer_pairs(
+      range_list(0, network.node_count),
+      (a, b) => network.splits(after, site, a, b),
+      (a, b) => network.splits(before, site, a, b),
+    )
+  }
+}
+
+spec fn Signatures.is_unheard(self, node: Int) -> Bool {
+  0 <= node < @nodes.size and @nodes[node].reference is none
+}
+
+spec fn Signatures.unheard_nodes(self) -> List<Int> {
+  range_list(0, @nodes.size).filter(node => @is_unheard(node))
+}
+
+proof fn unheard_pairs_are_gained(network: Network, signatures: Signatures, site: Int) {
+  require network.are_true(signatures)
+  claim network.unheard_pairs_gained(signatures.sensors, site) == pair_count(
+    signatures.unheard_nodes(),
+    (a, b) => network.time(a, site) != network.time(b, site),
+  )
+
+  pairs_of_filtered(
+    range_list(0, network.node_count),
+    node => signatures.is_unheard(node),
+    (a, b) => network.time(a, site) != network.time(b, site),
+    (a, b) => network.is_unheard_gain(signatures.sensors, site, a, b),
+  )
+}
+
+// A site that's been picked gains nothing more.
+proof fn sensor_gains_nothing(network: Network, sensors: [Int], start: StartTime, site: Int) {
+  claim if sensors.has(site) {
+    network.pairs_gained(sensors, start, site) == 0
+      and network.unheard_pairs_gained(sensors, site) == 0
+  }
+
+  if not sensors.has(site) { return }
+  fewer_sensors_see_less(network, sensors + [site], sensors, start)
+  no_pairs(
+    range_list(0, network.node_count),
+    (a, b) => network.is_gained(sensors, start, site, a, b),
+  )
+  no_pairs(
+    range_list(0, network.node_count),
+    (a, b) => network.is_unheard_gain(sensors, site, a, b),
+  )
+}
+
+// If no site gains anything, even as a reference, the sensors are already enough.
+proof fn nothing_to_gain(network: Network, signatures: Signatures) {
+  require network.are_true(signatures)
+  require every site in network.sites {
+    network.split_count(signatures, site) == 0
+      and network.unheard_pairs_gained(signatures.sensors, site) == 0
+  }
+
+  claim network.are_enough(signatures.sensors, signatures.start)
+
+  prove every a in 0..network.node_count {
+    every b in 0..a {
+      every site in network.sites {
+        not network.splits(signatures, site, b, a)
+          and not network.is_unheard_gain(signatures.sensors, site, b, a)
+      }
+    }
+  } by {
+    uncounted_pair(network.node_count, b, a, (x, y) => network.splits(signatures, site, x, y))
+    uncounted_pair(
+      network.node_count,
+      b,
+      a,
+      (x, y) => network.is_unheard_gain(signatures.sensors, site, x, y),
+    )
+  }
+
+  prove every a in 0..network.node_count {
+    every b in 0..a {
+      if network.look_alike(signatures.sensors, signatures.start, a, b) {
+        network.look_alike(network.sites, signatures.start, a, b)
+      }
+    }
+  } by {
+    unsplit_pair_looks_alike(network, signatures, a, b)
+  }
+}
+
+proof fn unsplit_pair_looks_alike(network: Network, signatures: Signatures, a: Int, b: Int) {
+  require network.are_true(signatures), 0 <= b < a < network.node_count
+  require network.look_alike(signatures.sensors, signatures.start, a, b)
+  require every site in network.sites {
+    not network.splits(signatures, site, b, a)
+      and not network.is_unheard_gain(signatures.sensors, site, b, a)
+  }
+
+  claim network.look_alike(network.sites, signatures.start, a, b)
+
+  prove signatures.nodes[a].label == signatures.nodes[b].label
+  prove signatures.is_unheard(a) == signatures.is_unheard(b)
+  prove every site in network.sites {
+    network.clue_at(signatures, site, a) == network.clue_at(signatures, site, b)
+  }
+
+  prove if signatures.is_unheard(a) {
+    every site in network.sites { network.time(a, site) == network.time(b, site) }
+  }
+}
+
+spec fn Network.plain_time(self, node: Int, site: Int) -> Int? { Int(try @time(node, site)) }
