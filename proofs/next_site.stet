@@ -81,6 +81,67 @@ spec fn Network.is_score(
     }
 }
 
+proof fn ends_give_the_score(
+  network: Network,
+  site: Int,
+  candidates: [Candidate],
+  tolerance: Tolerance,
+  earliest: [i128],
+  latest: [i128],
+) {
+  require is_permutation(
+    earliest,
+    candidates.filter_map(each => network.first_reading(site, tolerance, each)),
+  )
+  require is_permutation(
+    latest,
+    candidates.filter_map(each => network.last_reading(site, tolerance, each)),
+  )
+
+  spec pairs = pair_count(candidates, (a, b) => network.have_no_overlap(site, tolerance, a, b))
+  claim pairs == earliest.size * (candidates.size - earliest.size) + gap_count(earliest, latest)
+  claim if pairs == 0 and are_all_equal(earliest) and are_all_equal(latest) {
+    network.have_one_window(site, tolerance, candidates)
+  }
+
+  firsts = candidates.filter_map(each => network.first_reading(site, tolerance, each))
+  lasts = candidates.filter_map(each => network.last_reading(site, tolerance, each))
+  apart_pairs_are_gaps(
+    candidates,
+    each => network.first_reading(site, tolerance, each),
+    each => network.last_reading(site, tolerance, each),
+    (a, b) => network.have_no_overlap(site, tolerance, a, b),
+  )
+  order_keeps_gap_count(earliest, latest, firsts, lasts)
+  if pairs == 0 and are_all_equal(earliest) and are_all_equal(latest) {
+    prove are_all_equal(firsts) and are_all_equal(lasts)
+    equal_ends_are_one_window(network, site, candidates, tolerance)
+  }
+}
+
+proof fn equal_ends_are_one_window(
+  network: Network,
+  site: Int,
+  candidates: [Candidate],
+  tolerance: Tolerance,
+) {
+  require pair_count(candidates, (a, b) => network.have_no_overlap(site, tolerance, a, b)) == 0
+  require are_all_equal(candidates.filter_map(each => network.first_reading(site, tolerance, each)))
+  require are_all_equal(candidates.filter_map(each => network.last_reading(site, tolerance, each)))
+  claim network.have_one_window(site, tolerance, candidates)
+
+  no_pairs(candidates, (a, b) => network.have_no_overlap(site, tolerance, a, b))
+  prove every a in candidates {
+    every b in candidates {
+      (network.time(a.origin, site) is none) == (network.time(b.origin, site) is none)
+    }
+  }
+}
+
+spec fn are_all_equal(times: [i128]) -> Bool {
+  every time in times { time == times[0] }
+}
+
 proof fn no_overlap_tells_apart(
   network: Network,
   readings: [Reading],
@@ -223,4 +284,9 @@ proof fn one_window_cannot_narrow(
   } by {
     one_window_fits_alike(network, readings, tolerance, started_at, more, a, b)
   }
+}
+
+// A start, a travel time and a tolerance add up to no more than this.
+spec fn are_near_the_clock(times: [i128]) -> Bool {
+  every time in times { -(i128(3) << 63) <= time <= i128(3) << 63 }
 }

@@ -282,3 +282,10 @@ proof fn pairs_in_groups(count: Int, groups: [List<Int>], test: fn(Int, Int) -> 
 
   same_members_sorted(nodes.filter(node => last.has(node)), last, (a, b) => a < b)
 }
+
+proof fn few_nodes_ascend(nodes: [Int], node_count: Size) {
+  require are_ascending_nodes(nodes, node_count)
+  claim nodes.size <= node_count
+
+  pigeonhole_in_range(nodes, node => node, 0, node_count)
+}

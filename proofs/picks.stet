@@ -18,9 +18,13 @@ spec fn Network.splits(self, signatures: Signatures, site: Int, a: Int, b: Int) 
 spec fn Network.split_count(self, signatures: Signatures, site: Int) -> Int {
   opaque
 
-  claim result >= 0
+  claim 0 <= result <= @node_count * @node_count
 
   pair_count(range_list(0, @node_count), (a, b) => @splits(signatures, site, a, b))
+}
+
+spec fn Network.splits_within(self, group: [Int], signatures: Signatures, site: Int) -> Int {
+  pair_count(group, (a, b) => @clue_at(signatures, site, a) != @clue_at(signatures, site, b))
 }
 
 // Whether these are the groups of two or more nodes that share a label.
@@ -45,12 +49,8 @@ proof fn groups_have_every_split(
   groups: [List<Int>],
 ) {
   require signatures.nodes.size == network.node_count, signatures.has_groups(groups)
-  claim network.split_count(signatures, site) == groups.sum(
-    group => pair_count(
-      group,
-      (a, b) => network.clue_at(signatures, site, a) != network.clue_at(signatures, site, b),
-    )
-  )
+  claim network.split_count(signatures, site)
+    == groups.sum(group => network.splits_within(group, signatures, site))
 
   pairs_by_group(
     network.node_count,
@@ -58,6 +58,21 @@ proof fn groups_have_every_split(
     (a, b) => network.clue_at(signatures, site, a) != network.clue_at(signatures, site, b),
     (a, b) => network.splits(signatures, site, a, b),
   )
+}
+
+proof fn few_splits_so_far(
+  network: Network,
+  signatures: Signatures,
+  site: Int,
+  groups: [List<Int>],
+  count: Int,
+) {
+  require 0 <= count <= groups.size
+  require network.split_count(signatures, site)
+    == groups.sum(group => network.splits_within(group, signatures, site))
+  claim 0 <= groups[..count].sum(group => network.splits_within(group, signatures, site)) <= 1 << 60
+
+  prove groups[count..].sum(group => network.splits_within(group, signatures, site)) >= 0
 }
 
 proof fn splits_are_gained(network: Network, signatures: Signatures, site: Int) {

@@ -102,6 +102,7 @@ pub fn Network.is_site(self, node: Int) -> Bool {
 pub fn Network.travel_time(self, origin: Int, site: Int) -> TravelTime? {
   require 0 <= origin < @node_count, @is_site(site)
   claim result == @time(origin, site)
+  claim never panics
 
   time = @times[site][origin]
   if time == no_route { none } else { time }

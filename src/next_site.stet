@@ -106,8 +106,16 @@ fn Network.next_site(
   started_at: Int?,
   candidates: [Candidate],
 ) -> NextSite? {
+  proved require are_ascending_nodes(origins_of(candidates), @node_count)
   proved require @have_their_starts(readings, tolerance, started_at, candidates)
   claim @is_best_next(readings, tolerance, started_at, origins_of(candidates), result)
+  claim never panics
+  claim terminates
+
+  proof few_nodes_ascend(origins_of(candidates), @node_count)
+  prove every at, candidate in candidates {
+    origins_of(candidates)[at] == candidate.origin and 0 <= candidate.origin < @node_count
+  }
 
   read_sites = Set.of(readings.map(reading => reading.site))
   unread = @sites.filter(site => not read_sites.has(site))
@@ -152,29 +160,30 @@ fn find_best(scores: [Score]) -> Int? {
 }
 
 fn Network.score(self, site: Int, candidates: [Candidate], tolerance: Tolerance) -> Score {
+  proved require @sites.has(site),
+    candidates.size <= max_count,
+    every candidate in candidates { 0 <= candidate.origin < @node_count }
   claim @is_score(site, candidates, tolerance, result)
+  claim never panics
+  claim terminates
 
   // The ends of the window in which a reading could fall, for each candidate that the site hears.
   var earliest = List<i128>(), latest = List<i128>()
   for at, candidate in candidates {
     invariant earliest == candidates[..at].filter_map(each => @first_reading(site, tolerance, each))
     invariant latest == candidates[..at].filter_map(each => @last_reading(site, tolerance, each))
+    invariant earliest.size == latest.size <= at
+      and are_near_the_clock(earliest)
+      and are_near_the_clock(latest)
 
     travel = @travel_time(candidate.origin, site) else continue
     earliest.push(i128(candidate.starts.earliest) + travel - tolerance)
     latest.push(i128(candidate.starts.latest) + travel + tolerance)
   }
 
-  proof apart_pairs_are_gaps(
-    candidates,
-    each => @first_reading(site, tolerance, each),
-    each => @last_reading(site, tolerance, each),
-    (a, b) => @have_no_overlap(site, tolerance, a, b),
-  )
-  spec unsorted = (earliest, latest)
   earliest.sort()
   latest.sort()
-  proof order_keeps_gap_count(earliest, latest, unsorted.0, unsorted.1)
+  proof ends_give_the_score(self, site, candidates, tolerance, earliest, latest)
   with_one_unheard = earliest.size * (candidates.size - earliest.size)
   Score {
     pairs_told_apart: with_one_unheard + count_gaps(earliest, latest),
@@ -184,12 +193,15 @@ fn Network.score(self, site: Int, candidates: [Candidate], tolerance: Tolerance)
 
 // How many ways there are to take a window that closes before another opens.
 fn count_gaps(openings: [i128], closings: [i128]) -> Int {
+  proved require openings.size <= max_count, closings.size <= max_count
   proved require closings.sorted((a, b) => a < b)
-  claim result == gap_count(openings, closings)
+  claim result == gap_count(openings, closings) and 0 <= result <= 1 << 60
+  claim never panics
+  claim terminates
 
   var gaps = 0
   for at, opening in openings {
-    invariant gaps == gap_count(openings[..at], closings)
+    invariant gaps == gap_count(openings[..at], closings) and 0 <= gaps <= at * max_count
 
     closed = closings.partition_point(closing => closing < opening)
     proof count_of_prefix(closings, closed, closing => closing < opening)
@@ -201,18 +213,19 @@ fn count_gaps(openings: [i128], closings: [i128]) -> Int {
 
 // Adds up the difference between each pair of these times, which are in ascending order.
 fn total_difference(times: [i128]) -> i128 {
+  proved require times.size <= max_count, are_near_the_clock(times)
   proved require times.is_sorted()
-  claim result >= 0
-    and if result == 0 {
-      every time in times { time == times[0] }
-    }
+  claim 0 <= result <= i128(3) << 124
+  claim if result == 0 { are_all_equal(times) }
+  claim never panics
+  claim terminates
 
   var total: i128 = 0
   for at in 1..times.size {
-    invariant total >= 0
-      and if total == 0 {
-        every i in 0..min(at, times.size) { times[i] == times[0] }
-      }
+    invariant 0 <= total <= if at <= times.size { (times[at - 1] - times[0]) << 60 } else { 0 }
+    invariant if total == 0 {
+      every i in 0..min(at, times.size) { times[i] == times[0] }
+    }
 
     total += (times[at] - times[at - 1]) * at * (times.size - at)
   }

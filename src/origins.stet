@@ -62,6 +62,9 @@ pub fn Network.locate(self, readings: [Reading], tolerance: Int, started_at: Int
     @is_best_next(readings, tolerance, started_at, result.candidates, result.next)
   }
 
+  claim never panics
+  claim terminates
+
   if tolerance < 0 { fail :negative_tolerance }
   for reading in readings {
     if not @is_site(reading.site) { fail :not_a_site(reading.site) }

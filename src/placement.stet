@@ -96,6 +96,10 @@ pub fn Network.place_sensors(self, start: StartTime) -> Placement {
     @are_greedy_picks(picks, start) and is_subset(result.sensors, picks)
   }
 
+  // without_redundant halves its list at each level, so it's never more than about 30 calls deep.
+  claim never panics except ["deep recursion"]
+  claim terminates
+
   at_best = @signatures(@sites, start)
   indistinguishable = at_best.groups()
   prove @lists_look_alikes(@sites, start, indistinguishable)
@@ -113,6 +117,8 @@ fn Network.pick_sensors(self, start: StartTime, goal: Int, tries: Size) -> List<
   claim is_subset(result, @sites)
     and @are_enough(result, start)
     and @are_greedy_picks(result, start)
+  claim never panics
+  claim terminates
 
   var sensors = List<Int>(), signatures = Signatures.new(@node_count, start)
   var gains = List<PairCount>()
@@ -157,6 +163,8 @@ fn Network.best_pick(
   claim @is_best_pick(signatures.sensors, signatures.start, result)
     and @are_bounds(signatures, gains)
   claim @sites.has(result) and not signatures.sensors.has(result)
+  claim never panics
+  claim terminates
 
   prove every site in @sites {
     @split_count(signatures, site) == @pairs_gained(signatures.sensors, signatures.start, site)
@@ -191,6 +199,9 @@ fn Network.best_site(
     every site in @sites { @split_count(signatures, site) == 0 }
   }
 
+  claim never panics
+  claim terminates
+
   groups = signatures.groups()
   for _ in 0..tries {
     invariant @are_bounds(signatures, gains)
@@ -221,17 +232,33 @@ fn find_leader(gains: [PairCount]) -> Int? {
 
 // How many pairs within these groups a sensor at the site would tell apart.
 fn Network.gain(self, site: Int, signatures: Signatures, groups: [List<Int>]) -> PairCount {
+  proved require @sites.has(site)
   proved require signatures.nodes.size == @node_count, signatures.has_groups(groups)
   claim result == @split_count(signatures, site)
+  claim never panics
+  claim terminates
 
   proof groups_have_every_split(self, signatures, site, groups)
-  groups.sum(group => @gain_within(group, site, signatures))
+  var total = 0
+  for at, group in groups {
+    invariant total == groups[..at].sum(done => @splits_within(done, signatures, site))
+
+    proof few_splits_so_far(self, signatures, site, groups, at + 1)
+    total += @gain_within(group, site, signatures)
+  }
+
+  total
 }
 
 fn Network.gain_within(self, group: [Int], site: Int, signatures: Signatures) -> PairCount {
-  claim result
-    == pair_count(group, (a, b) => @clue_at(signatures, site, a) != @clue_at(signatures, site, b))
+  proved require @sites.has(site),
+    signatures.nodes.size == @node_count,
+    are_ascending_nodes(group, @node_count)
+  claim result == @splits_within(group, signatures, site)
+  claim never panics
+  claim terminates
 
+  proof few_nodes_ascend(group, @node_count)
   clues = group.filter_map(
     node => signatures.nodes[node].clue(signatures.start, @travel_time(node, site))
   )
@@ -251,6 +278,8 @@ fn Network.best_reference(self, signatures: Signatures) -> Int {
   proved require @are_true(signatures), not @are_enough(signatures.sensors, signatures.start)
   proved require every site in @sites { @split_count(signatures, site) == 0 }
   claim is_winner(@sites, result, site => @unheard_pairs_gained(signatures.sensors, site))
+  claim never panics
+  claim terminates
 
   unheard = signatures.unheard()
   gains = parallel.map(@sites, site => @unequal_times(unheard, site))
@@ -267,8 +296,12 @@ fn Network.best_reference(self, signatures: Signatures) -> Int {
 
 // How many pairs of these nodes have different times to the site.
 fn Network.unequal_times(self, nodes: [Int], site: Int) -> PairCount {
+  proved require @sites.has(site), are_ascending_nodes(nodes, @node_count)
   claim result == pair_count(nodes, (a, b) => @time(a, site) != @time(b, site))
+  claim never panics
+  claim terminates
 
+  proof few_nodes_ascend(nodes, @node_count)
   times: List<Int> = nodes.filter_map(node => @travel_time(node, site).map(time => Int(time)))
   prove times == nodes.filter_map(node => @plain_time(node, site))
   proof apart_pairs_are_gaps(
@@ -282,9 +315,11 @@ fn Network.unequal_times(self, nodes: [Int], site: Int) -> PairCount {
 
 // How many pairs of some nodes have different clues, given the clues of those that have one.
 fn unequal_pairs(take clues: List<Int>, node_count: Size) -> PairCount {
-  proved require clues.size <= node_count
+  proved require clues.size <= node_count <= max_count
   claim result
     == (old clues).size * (node_count - (old clues).size) + gap_count(old clues, old clues)
+  claim never panics
+  claim terminates
 
   clues.sort_by_int(clue => clue)
   proof order_keeps_gap_count(clues, clues, old clues, old clues)
@@ -293,12 +328,15 @@ fn unequal_pairs(take clues: List<Int>, node_count: Size) -> PairCount {
 
 // How many pairs of these clues differ. They're in ascending order.
 fn count_unequal(clues: [Int]) -> PairCount {
+  proved require clues.size <= max_count
   proved require clues.sorted((a, b) => a < b)
-  claim result == gap_count(clues, clues)
+  claim result == gap_count(clues, clues) and result <= clues.size * max_count
+  claim never panics
+  claim terminates
 
   var pairs = 0, smaller = 0
   for at in 0..clues.size {
-    invariant pairs == gap_count(clues[..at], clues)
+    invariant pairs == gap_count(clues[..at], clues) and 0 <= pairs <= at * max_count
     invariant if at == 0 {
       smaller == 0
     } else {
@@ -354,7 +392,7 @@ fn Signatures.distinct_count(self) -> Int {
 }
 
 fn Signatures.unheard(self) -> List<Int> {
-  claim result == @unheard_nodes()
+  claim result == @unheard_nodes() and are_ascending_nodes(result, @nodes.size)
 
   all_nodes(@nodes.size).filter(node => @nodes[node].reference is none)
 }

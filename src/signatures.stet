@@ -72,6 +72,8 @@ pub fn Network.look_alikes(self, sensors: [Int], start: StartTime) -> List<List<
     fails Problem {
   claim succeeds == every sensor in sensors { @is_site(sensor) }
   claim if succeeds { @lists_look_alikes(sensors, start, result) }
+  claim never panics
+  claim terminates
 
   for sensor in sensors {
     if not @is_site(sensor) { fail :not_a_site(sensor) }
@@ -113,6 +115,8 @@ fn Network.signatures(self, sensors: [Int], start: StartTime) -> Signatures {
 fn Signatures.with_sensors(self, network: Network, sensors: [Int]) -> Signatures {
   proved require network.are_true(self), is_subset(sensors, network.sites)
   claim result.start == @start and result.sensors == @sensors + sensors and network.are_true(result)
+  claim never panics
+  claim terminates
 
   var signatures = copy self
   for at, sensor in sensors {
@@ -139,7 +143,10 @@ fn Signature.clue(self, start: StartTime, travel_time: TravelTime?) -> Int? {
 }
 
 fn Signatures.with_sensor(self, network: Network, sensor: Int) -> Signatures {
+  proved require @nodes.size == network.node_count, network.sites.has(sensor)
   claim is_split_by(network, sensor, self, result) and result.sensors == @sensors + [sensor]
+  claim never panics
+  claim terminates
 
   var labels = Map<(Int, Int?), Int>(), nodes = List<Signature>()
   for node, signature in @nodes {
@@ -179,6 +186,9 @@ fn Signatures.groups(self) -> List<List<Int>> {
       and 0 <= group[0] < group[1] < @nodes.size
       and @nodes[group[0]].label == @nodes[group[1]].label
   }
+
+  claim never panics
+  claim terminates
 
   var by_label = List.filled(@nodes.size, List<Int>())
   for node, signature in @nodes {
