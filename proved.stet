@@ -43,8 +43,6 @@ pub proof fn candidates_fit_the_links(
       prove every start: Int {
         network.explains(readings, tolerance, origin, start)
           == every reading in readings { could_give(links, origin, start, reading, tolerance) }
-      } by {
-        table_explains_as_links_do(network, links, readings, tolerance, origin, start)
       }
     }
   }
@@ -63,33 +61,4 @@ pub proof fn sure_pair_is_told_apart(
   require not network.may_read_alike(readings, tolerance, started_at, extra.site, a, b)
   claim not (network.is_candidate(readings + [extra], tolerance, started_at, a)
     and network.is_candidate(readings + [extra], tolerance, started_at, b))
-}
-
-proof fn table_explains_as_links_do(
-  network: Network,
-  links: [Link],
-  readings: [Reading],
-  tolerance: Int,
-  origin: Int,
-  start: Int,
-) {
-  require every reading in readings {
-    is_quickest(links, origin, reading.site, network.time(origin, reading.site))
-  }
-
-  claim network.explains(readings, tolerance, origin, start)
-    == every reading in readings { could_give(links, origin, start, reading, tolerance) }
-
-  prove every reading in readings {
-    every time: TravelTime? {
-      is_quickest(links, origin, reading.site, time) == (time == network.time(origin, reading.site))
-    }
-  } by {
-    one_time_is_quickest(links, origin, reading.site, network.time(origin, reading.site))
-  }
-}
-
-proof fn one_time_is_quickest(links: [Link], from: Int, to: Int, time: TravelTime?) {
-  require is_quickest(links, from, to, time)
-  claim every other: TravelTime? { is_quickest(links, from, to, other) == (other == time) }
 }

@@ -114,7 +114,6 @@ proof fn ends_give_the_score(
   )
   order_keeps_gap_count(earliest, latest, firsts, lasts)
   if pairs == 0 and are_all_equal(earliest) and are_all_equal(latest) {
-    prove are_all_equal(firsts) and are_all_equal(lasts)
     equal_ends_are_one_window(network, site, candidates, tolerance)
   }
 }
@@ -131,11 +130,6 @@ proof fn equal_ends_are_one_window(
   claim network.have_one_window(site, tolerance, candidates)
 
   no_pairs(candidates, (a, b) => network.have_no_overlap(site, tolerance, a, b))
-  prove every a in candidates {
-    every b in candidates {
-      (network.time(a.origin, site) is none) == (network.time(b.origin, site) is none)
-    }
-  }
 }
 
 spec fn are_all_equal(times: [i128]) -> Bool {
@@ -247,12 +241,8 @@ proof fn one_window_fits_alike(
       network.is_candidate(readings + more, tolerance, started_at, b.origin)
     }
   } by {
-    prove network.explains(readings, tolerance, a.origin, start)
-    prove network.explains(more, tolerance, a.origin, start)
     shifted = min(b.starts.earliest + start - a.starts.earliest, b.starts.latest)
     prove may_be(shifted, started_at) and network.explains(readings, tolerance, b.origin, shifted)
-    prove network.explains(more, tolerance, b.origin, shifted)
-    prove network.explains(readings + more, tolerance, b.origin, shifted)
   }
 }
 

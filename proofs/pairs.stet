@@ -15,16 +15,6 @@ proof fn order_keeps_gap_count<T: Exact + Ordered>(
 ) {
   require is_permutation(beginnings, other_beginnings), is_permutation(ends, other_ends)
   claim gap_count(beginnings, ends) == gap_count(other_beginnings, other_ends)
-
-  prove every beginning in beginnings {
-    ends.count(end => end < beginning) == other_ends.count(end => end < beginning)
-  }
-
-  permutation_sum(
-    beginnings,
-    other_beginnings,
-    beginning => other_ends.count(end => end < beginning),
-  )
 }
 
 proof fn gaps_of_one_more<T: Exact + Ordered>(beginnings: [T], ends: [T], first: T, last: T) {
@@ -81,12 +71,6 @@ proof fn apart_pairs_are_gaps<U: Exact, T: Exact + Ordered>(
 
   if items.size == 0 { return }
   (rest, item) = (items[..items.size - 1], items[items.size - 1])
-  prove items.filter_map(first)
-    == rest.filter_map(first) + if first(item) is some(time) { [time] } else { [] }
-  prove items.filter_map(last)
-    == rest.filter_map(last) + if last(item) is some(time) { [time] } else { [] }
-  prove pair_count(items, are_apart)
-    == pair_count(rest, are_apart) + rest.count(other => are_apart(other, item))
   apart_pairs_are_gaps(rest, first, last, are_apart)
   apart_from_one(items, items.size - 1, item, first, last, are_apart)
   if first(item) is some(beginning) and last(item) is some(end) {
@@ -179,9 +163,6 @@ proof fn pairs_agree<T: Exact>(items: [T], one: fn(T, T) -> Bool, other: fn(T, T
   }
 
   claim pair_count(items, one) == pair_count(items, other)
-
-  fewer_pairs(items, one, other)
-  fewer_pairs(items, other, one)
 }
 
 proof fn pairs_add_up<T: Exact>(

@@ -71,8 +71,6 @@ proof fn few_splits_so_far(
   require network.split_count(signatures, site)
     == groups.sum(group => network.splits_within(group, signatures, site))
   claim 0 <= groups[..count].sum(group => network.splits_within(group, signatures, site)) <= 1 << 60
-
-  prove groups[count..].sum(group => network.splits_within(group, signatures, site)) >= 0
 }
 
 proof fn splits_are_gained(network: Network, signatures: Signatures, site: Int) {
@@ -82,35 +80,12 @@ proof fn splits_are_gained(network: Network, signatures: Signatures, site: Int) 
 
   (sensors, start, nodes) =
     (signatures.sensors, signatures.start, range_list(0, network.node_count))
-  prove every a in 0..network.node_count {
-    every b in 0..network.node_count {
-      network.splits(signatures, site, a, b) == network.is_gained(sensors, start, site, a, b)
-    }
-  } by {
-    split_is_gained(network, signatures, site, a, b)
-  }
 
   pairs_agree(
     nodes,
     (a, b) => network.splits(signatures, site, a, b),
     (a, b) => network.is_gained(sensors, start, site, a, b),
   )
-}
-
-proof fn split_is_gained(network: Network, signatures: Signatures, site: Int, a: Int, b: Int) {
-  require network.are_true(signatures), 0 <= a < network.node_count, 0 <= b < network.node_count
-  claim network.splits(signatures, site, a, b)
-    == network.is_gained(signatures.sensors, signatures.start, site, a, b)
-
-  (of_a, of_b, start) = (signatures.nodes[a], signatures.nodes[b], signatures.start)
-  is_alike = of_a.key(start, network.time(a, site)) == of_b.key(start, network.time(b, site))
-  new_a = Signature { label: 0, reference: of_a.reference else network.time(a, site) }
-  new_b = Signature {
-    label: if is_alike { 0 } else { 1 },
-    reference: of_b.reference else network.time(b, site),
-  }
-
-  sensor_keeps_labels(network, signatures.sensors, site, start, a, b, of_a, of_b, new_a, new_b)
 }
 
 proof fn sensor_keeps_bounds(
@@ -175,7 +150,6 @@ proof fn sensor_gains_nothing(network: Network, sensors: [Int], start: StartTime
   }
 
   if not sensors.has(site) { return }
-  fewer_sensors_see_less(network, sensors + [site], sensors, start)
   no_pairs(
     range_list(0, network.node_count),
     (a, b) => network.is_gained(sensors, start, site, a, b),
@@ -233,16 +207,6 @@ proof fn unsplit_pair_looks_alike(network: Network, signatures: Signatures, a: I
   }
 
   claim network.look_alike(network.sites, signatures.start, a, b)
-
-  prove signatures.nodes[a].label == signatures.nodes[b].label
-  prove signatures.is_unheard(a) == signatures.is_unheard(b)
-  prove every site in network.sites {
-    network.clue_at(signatures, site, a) == network.clue_at(signatures, site, b)
-  }
-
-  prove if signatures.is_unheard(a) {
-    every site in network.sites { network.time(a, site) == network.time(b, site) }
-  }
 }
 
 spec fn Network.plain_time(self, node: Int, site: Int) -> Int? { Int(try @time(node, site)) }

@@ -38,8 +38,6 @@ proof fn fewer_sensors_see_less(network: Network, fewer: [Int], more: [Int], sta
 proof fn enough_is_as_complete(network: Network, sensors: [Int], start: StartTime) {
   require is_subset(sensors, network.sites), network.are_enough(sensors, start)
   claim network.all_differ(sensors, start) == network.all_differ(network.sites, start)
-
-  fewer_sensors_see_less(network, sensors, network.sites, start)
 }
 
 // If `fine` only splits the labels of `coarse`, it has more labels unless it splits none.
@@ -94,13 +92,6 @@ proof fn all_sites_set_the_goal(network: Network, at_best: Signatures) {
     fewer_sensors_see_less(network, signatures.sensors, network.sites, at_best.start)
     splitting_adds_labels(signatures, at_best)
   }
-}
-
-proof fn goal_decides(network: Network, signatures: Signatures, goal: Int) {
-  require network.is_goal(signatures.start, goal), network.are_true(signatures)
-  claim signatures.label_count() <= goal
-  claim (signatures.label_count() == goal)
-    == network.are_enough(signatures.sensors, signatures.start)
 }
 
 // Whether none of the sensors can be spared, even with the help of the others.

@@ -49,11 +49,7 @@ proof fn stays_bounded(times: [TableEntry], hop: Hop) {
   claim are_bounded(times.with_item_at(hop.from, times[hop.to] + hop.time))
 }
 
-proof fn route_of_no_hops(links: [Link], site: Int) {
-  claim has_route(links, site, site, 0)
-
-  route_is_witness(links, Route { hops: [] }, site, site)
-}
+proof fn route_of_no_hops(links: [Link], site: Int) { claim has_route(links, site, site, 0) }
 
 proof fn route_is_witness(links: [Link], route: Route, from: Int, to: Int) {
   require is_route(links, route.hops, from, to)

@@ -121,7 +121,6 @@ fn Network.next_site(
   unread = @sites.filter(site => not read_sites.has(site))
   scores = parallel.map(unread, site => @score(site, candidates, tolerance))
   prove every site in @sites { unread.has(site) == @is_unread_site(site, readings) }
-  prove every at, site in unread { @is_score(site, candidates, tolerance, scores[at]) }
   prove every at, site in unread {
     scores[at].pairs_told_apart
       == @pairs_told_apart(readings, tolerance, started_at, origins_of(candidates), site)
@@ -141,7 +140,6 @@ fn Network.next_site(
     return NextSite { site: unread[best], pairs_told_apart: scores[best].pairs_told_apart }
   }
 
-  prove every site in unread { @have_one_window(site, tolerance, candidates) }
   proof one_window_cannot_narrow(self, readings, tolerance, started_at, candidates)
   none
 }
@@ -200,9 +198,7 @@ fn count_gaps(openings: [i128], closings: [i128]) -> Int {
   claim terminates
 
   var gaps = 0
-  for at, opening in openings {
-    invariant gaps == gap_count(openings[..at], closings) and 0 <= gaps <= at * max_count
-
+  for opening in openings {
     closed = closings.partition_point(closing => closing < opening)
     proof count_of_prefix(closings, closed, closing => closing < opening)
     gaps += closed

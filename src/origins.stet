@@ -73,7 +73,6 @@ pub fn Network.locate(self, readings: [Reading], tolerance: Int, started_at: Int
   var candidates = List<Candidate>()
   for origin in 0..@node_count {
     invariant are_ascending_nodes(origins_of(candidates), origin)
-    invariant @have_their_starts(readings, tolerance, started_at, candidates)
     invariant every node in 0..origin {
       if @is_candidate(readings, tolerance, started_at, node) { origins_of(candidates).has(node) }
     }

@@ -124,16 +124,14 @@ fn Network.pick_sensors(self, start: StartTime, goal: Int, tries: Size) -> List<
   var gains = List<PairCount>()
   while signatures.distinct_count() < goal {
     invariant signatures.start == start and signatures.sensors == sensors and @are_true(signatures)
+
+    // Each pick so far was the best, and no remembered gain is too low.
     invariant @are_greedy_picks(sensors, start) and @are_bounds(signatures, gains)
+
+    // No site is picked twice.
     decreases @sites.count(site => not sensors.has(site))
 
-    proof goal_decides(self, signatures, goal)
     sensor = @best_pick(signatures, edit gains, tries)
-    proof count_grows(
-      @sites,
-      site => not (sensors + [sensor]).has(site),
-      site => not sensors.has(site),
-    )
     sensors.push(sensor)
     unheard_count = signatures.unheard().size
     spec before = signatures
@@ -148,7 +146,6 @@ fn Network.pick_sensors(self, start: StartTime, goal: Int, tries: Size) -> List<
     }
   }
 
-  proof goal_decides(self, signatures, goal)
   sensors
 }
 
@@ -204,8 +201,6 @@ fn Network.best_site(
 
   groups = signatures.groups()
   for _ in 0..tries {
-    invariant @are_bounds(signatures, gains)
-
     leader = find_leader(gains) else break
     gain = @gain(@sites[leader], signatures, groups)
     if gain == gains[leader] { return @sites[leader] }
@@ -336,7 +331,6 @@ fn count_unequal(clues: [Int]) -> PairCount {
 
   var pairs = 0, smaller = 0
   for at in 0..clues.size {
-    invariant pairs == gap_count(clues[..at], clues) and 0 <= pairs <= at * max_count
     invariant if at == 0 {
       smaller == 0
     } else {
@@ -362,7 +356,6 @@ fn Network.without_redundant(self, sensors: [Int], others: Signatures, goal: Int
   claim @are_all_needed(result, others.sensors, others.start)
   decreases sensors.size
 
-  proof goal_decides(self, others, goal)
   if others.distinct_count() == goal { return [] }
   if sensors.size <= 1 { return copy sensors }
   middle = sensors.size / 2

@@ -45,9 +45,7 @@ fn incoming_hops(node_count: Size, links: [Link]) -> List<List<Hop>> {
   claim result.size == node_count and lists_hops(links, result)
 
   var incoming = List.filled(node_count, List<Hop>())
-  for at, link in links {
-    invariant incoming.size == node_count and lists_hops(links[..at], incoming)
-
+  for link in links {
     incoming[link.to].push(Hop { from: link.from, to: link.to, time: link.time })
     if not link.is_one_way {
       incoming[link.from].push(Hop { from: link.to, to: link.from, time: link.time })
@@ -76,7 +74,7 @@ fn times_to(site: Size, incoming: [List<Hop>], links: ProofOnly<List<Link>>) -> 
   leads.push(Lead { node: site, time: 0 }, is_sooner)
   proof route_of_no_hops(links, site)
   loop {
-    invariant times.size == incoming.size and times[site] == 0
+    // Each time is that of a real route, and has been passed on or is among the leads.
     invariant are_route_times(links, site, times)
     invariant are_bounded(times)
     invariant every lead in leads.items() {
@@ -94,11 +92,6 @@ fn times_to(site: Size, incoming: [List<Hop>], links: ProofOnly<List<Link>>) -> 
     spec measure = slack(times) + leads.size
     for at, hop in incoming[lead.node] {
       invariant times.size == incoming.size and times[site] == 0 and times[lead.node] == lead.time
-      invariant are_route_times(links, site, times)
-      invariant are_bounded(times)
-      invariant every other in leads.items() {
-        0 <= other.node < times.size and times[other.node] != no_route
-      }
 
       invariant every node in 0..times.size {
         node == lead.node

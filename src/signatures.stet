@@ -120,9 +120,8 @@ fn Signatures.with_sensors(self, network: Network, sensors: [Int]) -> Signatures
 
   var signatures = copy self
   for at, sensor in sensors {
-    invariant signatures.start == @start
-      and signatures.sensors == @sensors + sensors[..at]
-      and network.are_true(signatures)
+    // The signatures are right for the sensors so far.
+    invariant signatures.sensors == @sensors + sensors[..at] and network.are_true(signatures)
 
     spec before = signatures
     signatures = signatures.with_sensor(network, sensor)
@@ -151,9 +150,6 @@ fn Signatures.with_sensor(self, network: Network, sensor: Int) -> Signatures {
   var labels = Map<(Int, Int?), Int>(), nodes = List<Signature>()
   for node, signature in @nodes {
     invariant nodes.size == node
-    invariant every a in 0..node {
-      0 <= nodes[a].label <= a and nodes[nodes[a].label].label == nodes[a].label
-    }
 
     invariant every a in 0..node {
       nodes[a].reference == (@nodes[a].reference else network.time(a, sensor))
