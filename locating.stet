@@ -7,7 +7,7 @@ pub module
 
 import parallel
 
-part src/network, src/routes, src/signatures, src/placement, src/origins, src/next_site
+part src/network, src/routes, src/signatures, src/placement, src/picks, src/origins, src/next_site
 part proofs/routes
 part proofs/signatures
 part proofs/pairs

@@ -21,6 +21,7 @@ pub spec fn is_route(links: [Link], hops: [Hop], from: Int, to: Int) -> Bool {
   first.from == from and is_hop(links, first) and is_route(links, hops[1..], first.to, to)
 }
 
+// A route for claims, which may have any number of hops.
 pub spec data Route { hops: List<Hop> }
 
 pub spec fn Route.time(self) -> Int { @hops.sum(hop => Int(hop.time)) }

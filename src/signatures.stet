@@ -170,13 +170,7 @@ fn Signatures.with_sensor(self, network: Network, sensor: Int) -> Signatures {
 
 // The nodes of each signature that more than one node has.
 fn Signatures.groups(self) -> List<List<Int>> {
-  claim every a in 0..@nodes.size {
-    every b in 0..a {
-      (@nodes[a].label == @nodes[b].label) == any group in result { group.has(a) and group.has(b) }
-    }
-  }
-
-  claim are_tidy_groups(result, @nodes.size)
+  claim @has_groups(result)
   claim every group in result {
     group.size > 1
       and 0 <= group[0] < group[1] < @nodes.size

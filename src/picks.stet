@@ -1,0 +1,302 @@
+// The greedy search, which keeps picking the site that tells apart the most remaining pairs.
+
+part of locating
+
+// Whether the two nodes look alike to the sensors, and wouldn't with one more at the site.
+pub spec fn Network.is_gained(
+  self,
+  sensors: [Int],
+  start: StartTime,
+  site: Int,
+  a: Int,
+  b: Int,
+) -> Bool {
+  @look_alike(sensors, start, a, b) and not @look_alike(sensors + [site], start, a, b)
+}
+
+pub spec fn Network.pairs_gained(self, sensors: [Int], start: StartTime, site: Int) -> Int {
+  opaque
+
+  claim result >= 0
+
+  pair_count(range_list(0, @node_count), (a, b) => @is_gained(sensors, start, site, a, b))
+}
+
+// Whether no sensor hears either node, and their times to the site differ.
+pub spec fn Network.is_unheard_gain(self, sensors: [Int], site: Int, a: Int, b: Int) -> Bool {
+  (every s in sensors { @time(a, s) is none and @time(b, s) is none })
+    and @time(a, site) != @time(b, site)
+}
+
+pub spec fn Network.unheard_pairs_gained(self, sensors: [Int], site: Int) -> Int {
+  opaque
+
+  claim result >= 0
+
+  pair_count(range_list(0, @node_count), (a, b) => @is_unheard_gain(sensors, site, a, b))
+}
+
+// Whether the pick is the lowest of the sites that gain the most, and gains something.
+pub spec fn is_winner(sites: [Int], pick: Int, gain: fn(Int) -> Int) -> Bool {
+  sites.has(pick) and gain(pick) > 0 and every site in sites {
+    gain(site) < gain(pick) or (gain(site) == gain(pick) and pick <= site)
+  }
+}
+
+// Whether it's the site that tells apart the most remaining pairs, or the best reference if none
+// tells any apart.
+pub spec fn Network.is_best_pick(self, sensors: [Int], start: StartTime, pick: Int) -> Bool {
+  opaque
+  not @are_enough(sensors, start)
+    and if every site in @sites { @pairs_gained(sensors, start, site) == 0 } {
+      is_winner(@sites, pick, site => @unheard_pairs_gained(sensors, site))
+    } else {
+      is_winner(@sites, pick, site => @pairs_gained(sensors, start, site))
+    }
+}
+
+pub spec fn Network.are_greedy_picks(self, picks: [Int], start: StartTime) -> Bool {
+  every at, pick in picks { @is_best_pick(picks[..at], start, pick) }
+}
+
+// Adds the best site until the nodes have `goal` distinct signatures.
+fn Network.pick_sensors(self, start: StartTime, goal: Int, tries: Size) -> List<Int> {
+  proved require @is_goal(start, goal)
+  claim is_subset(result, @sites)
+    and @are_enough(result, start)
+    and @are_greedy_picks(result, start)
+  claim never panics
+  claim terminates
+
+  var sensors = List<Int>(), signatures = Signatures.new(@node_count, start)
+  var gains = List<PairCount>()
+  while signatures.distinct_count() < goal {
+    invariant signatures.start == start and signatures.sensors == sensors and @are_true(signatures)
+
+    // Each pick so far was the best, and no remembered gain is too low.
+    invariant @are_greedy_picks(sensors, start) and @are_bounds(signatures, gains)
+
+    // No site is picked twice.
+    decreases @sites.count(site => not sensors.has(site))
+
+    sensor = @best_pick(signatures, edit gains, tries)
+    sensors.push(sensor)
+    unheard_count = signatures.unheard().size
+    spec before = signatures
+    signatures = signatures.with_sensor(self, sensor)
+    proof sensor_keeps_signatures(self, before.sensors, sensor, before, signatures)
+
+    // A site's gain can only grow when a node gets a reference to measure it against.
+    if start is :unknown and signatures.unheard().size < unheard_count {
+      gains.clear()
+    } else {
+      proof sensor_keeps_bounds(self, sensor, before, signatures, gains)
+    }
+  }
+
+  sensors
+}
+
+// The best site, or else the best reference.
+fn Network.best_pick(
+  self,
+  signatures: Signatures,
+  edit gains: List<PairCount>,
+  tries: Size,
+) -> Int {
+  proved require @are_true(signatures), @are_bounds(signatures, gains)
+  proved require not @are_enough(signatures.sensors, signatures.start)
+  claim @is_best_pick(signatures.sensors, signatures.start, result)
+    and @are_bounds(signatures, gains)
+  claim @sites.has(result) and not signatures.sensors.has(result)
+  claim never panics
+  claim terminates
+
+  prove every site in @sites {
+    @split_count(signatures, site) == @pairs_gained(signatures.sensors, signatures.start, site)
+  } by {
+    splits_are_gained(self, signatures, site)
+  }
+
+  pick = @best_site(signatures, edit gains, tries) else @best_reference(signatures)
+  proof sensor_gains_nothing(self, signatures.sensors, signatures.start, pick)
+  pick
+}
+
+type PairCount = Int where it >= 0
+
+// How many sites to try one by one before scoring them all on every core. It only affects speed.
+const quick_tries = 64
+
+// The site that tells apart the most pairs that still look alike, unless none tells any apart.
+// `gains` is empty, or has an upper bound on each site's gain. So if the leading site still reaches
+// its bound, the others needn't be scored again.
+fn Network.best_site(
+  self,
+  signatures: Signatures,
+  edit gains: List<PairCount>,
+  tries: Size,
+) -> Int? {
+  proved require signatures.nodes.size == @node_count, @are_bounds(signatures, gains)
+  claim @are_bounds(signatures, gains)
+  claim if result is some(pick) {
+    is_winner(@sites, pick, site => @split_count(signatures, site))
+  } else {
+    every site in @sites { @split_count(signatures, site) == 0 }
+  }
+
+  claim never panics
+  claim terminates
+
+  groups = signatures.groups()
+  for _ in 0..tries {
+    leader = find_leader(gains) else break
+    gain = @gain(@sites[leader], signatures, groups)
+    if gain == gains[leader] { return @sites[leader] }
+    gains[leader] = gain
+  }
+
+  gains = parallel.map(@sites, site => @gain(site, signatures, groups))
+  @sites[try find_leader(gains)]
+}
+
+// The position of the first of the largest gains, unless nothing is gained.
+fn find_leader(gains: [PairCount]) -> Int? {
+  claim if result is some(leader) {
+    0 <= leader < gains.size and gains[leader] > 0 and every at, gain in gains {
+      gain < gains[leader] or (gain == gains[leader] and leader <= at)
+    }
+  } else {
+    every gain in gains { gain == 0 }
+  }
+
+  leader = try gains.find_min_by(gain => -gain)
+  if gains[leader] > 0 { leader } else { none }
+}
+
+// How many pairs within these groups a sensor at the site would tell apart.
+fn Network.gain(self, site: Int, signatures: Signatures, groups: [List<Int>]) -> PairCount {
+  proved require @sites.has(site)
+  proved require signatures.nodes.size == @node_count, signatures.has_groups(groups)
+  claim result == @split_count(signatures, site)
+  claim never panics
+  claim terminates
+
+  proof groups_have_every_split(self, signatures, site, groups)
+  var total = 0
+  for at, group in groups {
+    invariant total == groups[..at].sum(done => @splits_within(done, signatures, site))
+
+    proof few_splits_so_far(self, signatures, site, groups, at + 1)
+    total += @gain_within(group, site, signatures)
+  }
+
+  total
+}
+
+fn Network.gain_within(self, group: [Int], site: Int, signatures: Signatures) -> PairCount {
+  proved require @sites.has(site),
+    signatures.nodes.size == @node_count,
+    are_ascending_nodes(group, @node_count)
+  claim result == @splits_within(group, signatures, site)
+  claim never panics
+  claim terminates
+
+  proof few_nodes_ascend(group, @node_count)
+  clues = group.filter_map(
+    node => signatures.nodes[node].clue(signatures.start, @travel_time(node, site))
+  )
+  prove clues == group.filter_map(node => @clue_at(signatures, site, node))
+  proof apart_pairs_are_gaps(
+    group,
+    node => @clue_at(signatures, site, node),
+    node => @clue_at(signatures, site, node),
+    (a, b) => @clue_at(signatures, site, a) != @clue_at(signatures, site, b),
+  )
+  unequal_pairs(clues, group.size)
+}
+
+// When the start is unknown, nodes that no sensor hears yet may need two sensors to tell them
+// apart, so that no site gains anything alone. This is the first of the two.
+fn Network.best_reference(self, signatures: Signatures) -> Int {
+  proved require @are_true(signatures), not @are_enough(signatures.sensors, signatures.start)
+  proved require every site in @sites { @split_count(signatures, site) == 0 }
+  claim is_winner(@sites, result, site => @unheard_pairs_gained(signatures.sensors, site))
+  claim never panics
+  claim terminates
+
+  unheard = signatures.unheard()
+  gains = parallel.map(@sites, site => @unequal_times(unheard, site))
+  prove every at, site in @sites {
+    gains[at] == @unheard_pairs_gained(signatures.sensors, site)
+  } by {
+    unheard_pairs_are_gained(self, signatures, site)
+  }
+
+  if find_leader(gains) is some(leader) { return @sites[leader] }
+  proof nothing_to_gain(self, signatures)
+  panic("nodes that two sites tell apart differ in their time to one of them")
+}
+
+// How many pairs of these nodes have different times to the site.
+fn Network.unequal_times(self, nodes: [Int], site: Int) -> PairCount {
+  proved require @sites.has(site), are_ascending_nodes(nodes, @node_count)
+  claim result == pair_count(nodes, (a, b) => @time(a, site) != @time(b, site))
+  claim never panics
+  claim terminates
+
+  proof few_nodes_ascend(nodes, @node_count)
+  times: List<Int> = nodes.filter_map(node => @travel_time(node, site).map(time => Int(time)))
+  prove times == nodes.filter_map(node => @plain_time(node, site))
+  proof apart_pairs_are_gaps(
+    nodes,
+    node => @plain_time(node, site),
+    node => @plain_time(node, site),
+    (a, b) => @time(a, site) != @time(b, site),
+  )
+  unequal_pairs(times, nodes.size)
+}
+
+// How many pairs of some nodes have different clues, given the clues of those that have one.
+fn unequal_pairs(take clues: List<Int>, node_count: Size) -> PairCount {
+  proved require clues.size <= node_count <= max_count
+  claim result
+    == (old clues).size * (node_count - (old clues).size) + gap_count(old clues, old clues)
+  claim never panics
+  claim terminates
+
+  clues.sort_by_int(clue => clue)
+  proof order_keeps_gap_count(clues, clues, old clues, old clues)
+  clues.size * (node_count - clues.size) + count_unequal(clues)
+}
+
+// How many pairs of these clues differ. They're in ascending order.
+fn count_unequal(clues: [Int]) -> PairCount {
+  proved require clues.size <= max_count
+  proved require clues.sorted((a, b) => a < b)
+  claim result == gap_count(clues, clues) and result <= clues.size * max_count
+  claim never panics
+  claim terminates
+
+  var pairs = 0, smaller = 0
+  for at in 0..clues.size {
+    invariant if at == 0 {
+      smaller == 0
+    } else {
+      0 <= smaller < at and every i, clue in clues { (clue < clues[at - 1]) == (i < smaller) }
+    }
+
+    if at > 0 and clues[at] != clues[at - 1] { smaller = at }
+    spec current = clues[at]
+    proof count_of_prefix(clues, smaller, clue => clue < current)
+    pairs += smaller
+  }
+
+  pairs
+}
+
+fn Signatures.unheard(self) -> List<Int> {
+  claim result == @unheard_nodes() and are_ascending_nodes(result, @nodes.size)
+
+  all_nodes(@nodes.size).filter(node => @nodes[node].reference is none)
+}
