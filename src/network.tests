@@ -56,3 +56,24 @@ test "the sites and travel times match a plain search" (seed: u64, scale: Scale)
     for site in given.sites { expect network.travel_time(origin, site) == times.get(site) }
   }
 }
+
+// The proof holds whichever lead the search follows first, so only this would notice a bad order.
+test "the search stays quick when every stage has a tempting slow link" {
+  stages = 31
+  var links = List<Link>()
+  for stage in 0..stages {
+    (near, detour, far) = (2 * stage, 2 * stage + 1, 2 * stage + 2)
+    links.push(Link { from: far, to: near, time: u32(1 << (stages - stage)), is_one_way: true })
+    links.push(Link { from: detour, to: near, time: 1, is_one_way: true })
+    links.push(Link { from: far, to: detour, time: 0, is_one_way: true })
+  }
+
+  expect Network.new(2 * stages + 1, links, [0]).travel_time(2 * stages, 0) == stages
+}
+
+test "a loop that takes no time gives no route to the rest of the network" {
+  links = [Link { from: 0, to: 1, time: 0 }, Link { from: 2, to: 1, time: 5, is_one_way: true }]
+  network = Network.new(3, links, nodes(3))
+  expect network.travel_time(2, 0) == 5 and network.travel_time(0, 1) == 0
+  expect network.travel_time(0, 2) is none
+}
