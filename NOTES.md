@@ -18,6 +18,7 @@
 - A signal takes the quickest route, and only its first arrival counts.
 - A link may take no time, repeat another or lead back to its own node.
 - The order of links, sites and readings never matters, and a site that's listed twice counts once.
+- Among sites that are sure to tell apart equally many pairs, the one where the candidates' readings differ most is suggested. So with an unknown start, a first reading may be suggested even if no second one could follow.
 - Between equally good sites, the one with the lowest number wins.
 - Redundant sensors are dropped in the order in which they were picked.
 - A site may have several readings, and a candidate has to fit them all.

@@ -36,10 +36,10 @@ demo/main.stet is a longer example, which follows the suggestions for extra read
 | `Network.new(node_count, links, sites)` | A network. A link works both ways, unless it says `is_one_way: true`. |
 | `place_sensors(start)` | The `sensors`, whether the placement `is_complete`, and the groups of nodes that are `indistinguishable` by any permitted sensors. `start` says whether an event's start time will be `:known` or `:unknown`. |
 | `look_alikes(sensors, start)` | The groups of nodes that sensors of your own choice can't tell apart. |
-| `locate(readings, tolerance, started_at)` | The `candidates`, and the `next` site to measure, which is none if the other sites can't help. `started_at` is the start time, or `none` if it's unknown. If the readings are travel times, pass 0. |
+| `locate(readings, tolerance, started_at)` | The `candidates`, and the `next` site to measure. If that's none, the unread sites can't help. `started_at` is the start time, or `none` if it's unknown. If the readings are travel times, pass 0. |
 | `travel_time(origin, site)` | The quickest time, or none if there's no route. It panics unless `origin` is a node and `is_site(site)`. |
 
-The other calls fail with a `Problem` for a node that doesn't exist, a sensor that isn't at a permitted site, or a negative tolerance.
+The other calls fail with a `Problem` for a node that doesn't exist, a sensor that isn't at a permitted site, a negative tolerance, or more than 2^30 nodes or link directions.
 
 - Nodes are numbered from 0. Times are whole numbers in one unit of your choice, such as microseconds. A link's time is a u32, and a reading may be any Int.
 - An event starts at a node. To find one partway along a pipe, split the pipe with more nodes.
@@ -53,18 +53,39 @@ A network keeps 8 bytes for each pair of a node and a site, so 10,000 of each ta
 
 | Network | `new` | `place_sensors(:unknown)` | `locate`, with every node a candidate |
 |-|-|-|-|
-| A grid of 10,000 nodes | 1.9 s | 2.9 s, for 140 sensors | 1.4 s |
-| A tree of 10,000 nodes | 1.3 s | 20 s, for 5,030 sensors | 0.7 s |
-| A star of 3,000 nodes | 0.1 s | 11 s, for 2,999 sensors | 0.04 s |
+| A grid of 10,000 nodes | 1.3 s | 2.6 s, for 140 sensors | 1.2 s |
+| A tree of 10,000 nodes | 0.7 s | 18 s, for 5,030 sensors | 0.6 s |
+| A star of 3,000 nodes | 0.1 s | 10 s, for 2,999 sensors | 0.04 s |
 
 ## What's proved
 
-These hold for the travel times that the network has worked out, whenever a call returns.
-- The true origin is never excluded when the readings are within the tolerance, and each candidate could have given all the readings. `locate` refuses only a negative tolerance or a site that isn't permitted.
+**The network**
+- It has exactly the sites that you gave. Each travel time is that of the quickest route along your links, and is none exactly when there's no route. That includes one-way links and links that take no time. Everything below is proved for those times.
+
+**Placing sensors**
 - A placement is called complete exactly when its sensors give every node a distinct signature.
-- Two nodes are listed together exactly when they'd look alike with a sensor at every permitted site. The same goes for `look_alikes` and the sensors that it's given.
-- A suggested site is a permitted one that has no reading yet.
+- The sensors are at permitted sites, and tell apart every pair that all the sites together could. With any one of them gone, they wouldn't.
+- They're taken from a sequence of picks in which each is the site that tells apart the most remaining pairs, or the best reference when none tells any apart (see NOTES.md). The lowest number wins a tie.
+- Two nodes are listed together exactly when they'd look alike with a sensor at every permitted site. Each group has two or more real nodes in ascending order, no node is listed twice, and the groups are in the order of their first nodes. The same goes for `look_alikes` and the sensors that it's given.
 
-**Checked on every call:** the chosen sensors are at permitted sites, and tell apart all that the sites together could.
+**Locating an event**
+- The true origin is never excluded when the readings are within the tolerance, and each candidate could have given all the readings. proved.stet says this of your own links, from `Network.new` through to `locate`. The candidates are in ascending order, with no repeats.
+- A suggested site is a permitted one that has no reading yet. Its `pairs_told_apart` is exact, and no site is sure to tell apart more.
+- If no site is suggested, no readings from the unread sites could keep some candidates and rule out others.
 
-**Only tested,** against slow and plain versions on generated networks: turning your links and sites into travel times, that each pick is the best and no sensor is redundant, and that the suggested site is the best, and is missing only if no more readings could help. It isn't proved that calls end or never panic.
+**Every call**
+- A call fails exactly when its input has one of the problems that are listed above.
+- Every call ends, and none panics, unless `travel_time` is given something that isn't a node or a site.
+
+**Where the proofs stop**
+- They don't cover time or memory. Nor do they cover the stack in `place_sensors`, whose one recursion halves a list and so goes about 30 calls deep at most.
+- A start time is an Int, so an event that began before the clock's first moment isn't considered.
+- A suggested site whose `pairs_told_apart` is 0 may turn out not to help. A second reading at a site is never suggested, though it may help.
+
+**Only tested**
+- Which site is suggested among those that are sure to tell apart equally many pairs.
+- Which redundant sensors are dropped when there's a choice, and the order of those that are kept.
+- That the order of links, sites and readings changes neither of those.
+- Which `Problem` a call fails with.
+
+The tests also compare the answers with slow and plain versions. They use generated networks of up to 30 nodes, with links of any time, a few of 80 sites, and readings and tolerances at the ends of their range.
