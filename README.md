@@ -83,7 +83,7 @@ A network keeps 8 bytes for each pair of a node and a site, so 10,000 of each ta
 - A suggested site whose `pairs_told_apart` is 0 may turn out not to help. A second reading at a site is never suggested, though it may help.
 
 **Only tested**
-- Which site is suggested among those that are sure to tell apart equally many pairs.
+- Which site is suggested among those that are sure to tell apart equally many pairs, and that none is when each unread site would read the same for all the candidates.
 - Which redundant sensors are dropped when there's a choice, and the order of those that are kept.
 - That the order of links, sites and readings changes neither of those.
 - Which `Problem` a call fails with.
