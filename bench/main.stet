@@ -1,36 +1,10 @@
 // Times each call on a large network in which every node is a permitted site.
-import locating { Link, Network, Reading, StartTime }
-import random
-
-// A grid needs a few sensors, a tree needs many, and a star needs one at nearly every node.
-type Shape = grid | tree | star
-
-fn links(shape: Shape, node_count: Size) -> List<Link> {
-  var rng = random.new(1), all = List<Link>()
-  width = node_count.isqrt()
-  for to in 1..node_count {
-    match shape {
-      :grid => {
-        if to % width > 0 {
-          all.push(Link { from: to - 1, to, time: u32(1 + rng.below(100)) })
-        }
-
-        if to >= width {
-          all.push(Link { from: to - width, to, time: u32(1 + rng.below(100)) })
-        }
-      }
-      :tree => all.push(Link { from: rng.below(to), to, time: 10 })
-      :star => all.push(Link { from: 0, to, time: 10 })
-    }
-  }
-
-  all
-}
+import locating { Reading, StartTime }
+import ./shapes { Shape }
 
 fn run(shape: Shape, node_count: Size) {
   var began = Clock.monotonic()
-  network =
-    Network.new(node_count, links(shape, node_count), List.filled_by(node_count, node => node))
+  network = shape.network(node_count)
   Console.print("new: {Clock.monotonic() - began}")
 
   // One arrival time leaves every node a candidate, which is the slowest case.
@@ -54,6 +28,6 @@ fn main() -> u8 {
     return 0
   }
 
-  Log.line("usage: bench grid|tree|star NODES")
+  Log.line("usage: bench {Shape.all.map(shape => shape.name).join("|")} NODES")
   2
 }

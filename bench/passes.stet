@@ -1,26 +1,31 @@
-// Placing sensors should cost about as much as a few dozen passes over the table of travel times.
-// The limit is a number of passes, so that it doesn't depend on how fast the machine is.
-import locating { Link, Network }
-import random
+// Checks that on every shape of network, placing sensors costs no more than a few dozen passes over
+// the table of travel times. Counting in passes keeps the limit the same on a slow machine.
+import locating { StartTime }
+import ./shapes { Shape }
 
 const node_count = 4000
 
-// A placement with a sensor at every node takes about 25.
-const most_passes = 80
+// A placement with a sensor at every node takes about 25. Reading much of the table again for each
+// sensor takes more than this.
+const most_passes = 70
 
 fn main() -> u8 {
-  // Water flows from node 0 out to the ends of the branches.
-  var rng = random.new(1), links = List<Link>()
-  for to in 1..node_count {
-    links.push(Link { from: rng.below(to), to, time: u32(1 + rng.below(100)), is_one_way: true })
+  var is_slow = false
+  for shape in Shape.all {
+    network = shape.network(node_count)
+    for start in StartTime.all {
+      began = Clock.monotonic()
+      groups = network.look_alikes(network.sites, start)
+      passed = Clock.monotonic()
+      sensors = network.place_sensors(start).sensors
+      passes = (Clock.monotonic() - passed).micros() / (passed - began).micros()
+      if network.look_alikes(sensors, start) != groups { panic("the sensors aren't enough") }
+
+      verdict = if passes <= most_passes { "ok" } else { "TOO SLOW" }
+      Console.print("{shape.name}, {start.name} start: {passes} passes, {verdict}")
+      if passes > most_passes { is_slow = true }
+    }
   }
 
-  network = Network.new(node_count, links, List.filled_by(node_count, node => node))
-  began = Clock.monotonic()
-  groups = network.look_alikes(network.sites, :unknown)
-  one_pass = Clock.monotonic() - began
-  placement = network.place_sensors(:unknown)
-  passes = (Clock.monotonic() - began).micros() / one_pass.micros()
-  Console.print("{placement.sensors.size} sensors in {passes} passes of {one_pass}")
-  if passes <= most_passes and placement.indistinguishable == groups { 0 } else { 1 }
+  if is_slow { 1 } else { 0 }
 }
