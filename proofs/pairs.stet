@@ -145,16 +145,28 @@ proof fn uncounted_pair(count: Int, a: Int, b: Int, test: fn(Int, Int) -> Bool) 
   prove range_list(0, count)[a] == a and range_list(0, count)[b] == b
 }
 
-proof fn fewer_pairs<T: Exact>(items: [T], strict: fn(T, T) -> Bool, loose: fn(T, T) -> Bool) {
+// If only pairs of changed items can begin to pass the test, few more pairs pass it.
+proof fn few_more_pairs<T: Exact>(
+  items: [T],
+  is_changed: fn(T) -> Bool,
+  before: fn(T, T) -> Bool,
+  after: fn(T, T) -> Bool,
+) {
   require every a in items {
     every b in items {
-      if strict(a, b) { loose(a, b) }
+      if after(a, b) { before(a, b) or (is_changed(a) and is_changed(b)) }
     }
   }
 
-  claim pair_count(items, strict) <= pair_count(items, loose)
+  spec changed = items.count(is_changed)
+  claim pair_count(items, after) <= pair_count(items, before) + changed * changed
 
-  if items.size > 0 { fewer_pairs(items[..items.size - 1], strict, loose) }
+  if items.size == 0 { return }
+  (rest, last) = (items[..items.size - 1], items[items.size - 1])
+  few_more_pairs(rest, is_changed, before, after)
+  prove rest.count(other => after(other, last))
+    <= rest.count(other => before(other, last))
+      + if is_changed(last) { rest.count(is_changed) } else { 0 }
 }
 
 proof fn pairs_agree<T: Exact>(items: [T], one: fn(T, T) -> Bool, other: fn(T, T) -> Bool) {

@@ -37,9 +37,8 @@ spec fn Signatures.has_groups(self, groups: [List<Int>]) -> Bool {
 }
 
 spec fn Network.are_bounds(self, signatures: Signatures, gains: [Int]) -> Bool {
-  gains.is_empty()
-    or (gains.size == @sites.size
-      and every at, site in @sites { @split_count(signatures, site) <= gains[at] })
+  gains.size == @sites.size
+    and every at, site in @sites { @split_count(signatures, site) <= gains[at] }
 }
 
 proof fn groups_have_every_split(
@@ -88,35 +87,39 @@ proof fn splits_are_gained(network: Network, signatures: Signatures, site: Int) 
   )
 }
 
-proof fn sensor_keeps_bounds(
+// Whether the site hears the node, and now has a reference to measure it against.
+spec fn Network.clue_may_change(
+  self,
+  before: Signatures,
+  after: Signatures,
+  site: Int,
+  node: Int,
+) -> Bool {
+  before.start is :unknown
+    and before.is_unheard(node)
+    and not after.is_unheard(node)
+    and @time(node, site) is not none
+}
+
+proof fn sensor_adds_few_splits(
   network: Network,
   sensor: Int,
   before: Signatures,
   after: Signatures,
-  gains: [Int],
+  site: Int,
 ) {
-  require network.are_bounds(before, gains), is_split_by(network, sensor, before, after)
-  require before.start is :known or after.unheard_nodes().size >= before.unheard_nodes().size
-  claim network.are_bounds(after, gains)
+  require network.are_true(before), is_split_by(network, sensor, before, after)
 
-  count_grows(
-    range_list(0, before.nodes.size),
-    node => after.is_unheard(node),
-    node => before.is_unheard(node),
+  spec count = range_list(0, network.node_count)
+    .count(node => network.clue_may_change(before, after, site, node))
+  claim network.split_count(after, site) <= network.split_count(before, site) + count * count
+
+  few_more_pairs(
+    range_list(0, network.node_count),
+    node => network.clue_may_change(before, after, site, node),
+    (a, b) => network.splits(before, site, a, b),
+    (a, b) => network.splits(after, site, a, b),
   )
-  prove every node in 0..before.nodes.size {
-    before.start is :known or after.is_unheard(node) == before.is_unheard(node)
-  }
-
-  prove every site in network.sites {
-    network.split_count(after, site) <= network.split_count(before, site)
-  } by {
-    fewer_pairs(
-      range_list(0, network.node_count),
-      (a, b) => network.splits(after, site, a, b),
-      (a, b) => network.splits(before, site, a, b),
-    )
-  }
 }
 
 spec fn Signatures.is_unheard(self, node: Int) -> Bool {

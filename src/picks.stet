@@ -69,7 +69,7 @@ fn Network.pick_sensors(self, start: StartTime, goal: Int, tries: Size) -> List<
   claim terminates
 
   var sensors = List<Int>(), signatures = Signatures.new(@node_count, start)
-  var gains = List<PairCount>()
+  var gains: List<PairCount> = List.filled(@sites.size, @node_count * @node_count)
   while signatures.distinct_count() < goal {
     invariant signatures.start == start and signatures.sensors == sensors and @are_true(signatures)
 
@@ -81,20 +81,47 @@ fn Network.pick_sensors(self, start: StartTime, goal: Int, tries: Size) -> List<
 
     sensor = @best_pick(signatures, edit gains, tries)
     sensors.push(sensor)
-    unheard_count = signatures.unheard().size
-    spec before = signatures
-    signatures = signatures.with_sensor(self, sensor)
-    proof sensor_keeps_signatures(self, before.sensors, sensor, before, signatures)
-
-    // A site's gain can only grow when a node gets a reference to measure it against.
-    if start is :unknown and signatures.unheard().size < unheard_count {
-      gains.clear()
-    } else {
-      proof sensor_keeps_bounds(self, sensor, before, signatures, gains)
-    }
+    after = signatures.with_sensor(self, sensor)
+    proof sensor_keeps_signatures(self, signatures.sensors, sensor, signatures, after)
+    @raise_bounds(signatures, sensor, after, edit gains)
+    signatures = after
   }
 
   sensors
+}
+
+// Keeps each site's gain within its bound when a sensor is added. A gain can only grow by pairs of
+// nodes that the site hears, and that have just got a reference to measure it against.
+fn Network.raise_bounds(
+  self,
+  before: Signatures,
+  sensor: Int,
+  after: Signatures,
+  edit gains: List<PairCount>,
+) {
+  proved require @are_true(before), @sites.has(sensor), is_split_by(self, sensor, before, after)
+  proved require @are_bounds(before, gains)
+  claim @are_bounds(after, gains)
+  claim never panics
+  claim terminates
+
+  newly_heard = all_nodes(@node_count).filter(node => {
+    before.start is :unknown
+      and before.nodes[node].reference is none
+      and after.nodes[node].reference is not none
+  })
+
+  for at, site in @sites {
+    invariant gains.size == @sites.size and every i, each in @sites {
+      if i < at { @split_count(after, each) <= gains[i] } else { gains[i] == (old gains)[i] }
+    }
+
+    count = newly_heard.count(node => @travel_time(node, site) is not none)
+    prove count
+      == range_list(0, @node_count).count(node => @clue_may_change(before, after, site, node))
+    proof sensor_adds_few_splits(self, sensor, before, after, site)
+    gains[at] = min(gains[at] + count * count, @node_count * @node_count)
+  }
 }
 
 // The best site, or else the best reference.
@@ -123,14 +150,14 @@ fn Network.best_pick(
   pick
 }
 
-type PairCount = Int where it >= 0
+type PairCount = Int where 0 <= it <= 1 << 60
 
-// How many sites to try one by one before scoring them all on every core. It only affects speed.
-const quick_tries = 64
+// How many sites to try one by one before scoring the rest on every core. It only affects speed.
+const quick_tries = 16
 
 // The site that tells apart the most pairs that still look alike, unless none tells any apart.
-// `gains` is empty, or has an upper bound on each site's gain. So if the leading site still reaches
-// its bound, the others needn't be scored again.
+// `gains` has an upper bound on each site's gain. So a site needn't be scored again if another is
+// known to beat its bound.
 fn Network.best_site(
   self,
   signatures: Signatures,
@@ -149,14 +176,26 @@ fn Network.best_site(
   claim terminates
 
   groups = signatures.groups()
+  var most_seen = 0
   for _ in 0..tries {
-    leader = find_leader(gains) else break
+    invariant @are_bounds(signatures, gains)
+    invariant most_seen == 0 or any site in @sites { @split_count(signatures, site) == most_seen }
+
+    leader = try find_leader(gains)
     gain = @gain(@sites[leader], signatures, groups)
     if gain == gains[leader] { return @sites[leader] }
     gains[leader] = gain
+    most_seen = max(most_seen, gain)
   }
 
-  gains = parallel.map(@sites, site => @gain(site, signatures, groups))
+  parallel.each_index(@sites.size, at => {
+    invariant @are_bounds(signatures, gains) and every i in 0..at {
+      gains[i] < most_seen or gains[i] == @split_count(signatures, @sites[i])
+    }
+
+    if gains[at] >= most_seen { gains[at] = @gain(@sites[at], signatures, groups) }
+  })
+
   @sites[try find_leader(gains)]
 }
 

@@ -58,7 +58,7 @@ test "the sensors are those of a plain greedy search" (seed: u64, scale: Scale, 
 }
 
 test "the picks are the same when there are too many sites to try one by one" {
-  count = quick_tries + 16
+  count = 80
   legs = List.filled_by(count - 1, at => (max(at - 4, 0), at + 1))
   network = Network.new(count, even_links(legs), nodes(count))
   start = each(StartTime.all)
@@ -67,7 +67,7 @@ test "the picks are the same when there are too many sites to try one by one" {
 
 test "the picks are the same in large networks with one-way links and several pieces" {
   set_time_limit(120s)
-  network = large_sample(u64(each(0..4)), quick_tries + 16).network()
+  network = large_sample(u64(each(0..4)), 80).network()
   start = each(StartTime.all)
   expect network.place_sensors(start).sensors == plain.placed_sensors(network, start)
 }
