@@ -7,10 +7,12 @@ pub module
 
 import parallel
 
-part src/network, src/routes, src/signatures, src/placement, src/picks, src/origins, src/next_site
+part src/network, src/routes, src/signatures, src/placement, src/picks, src/gains
+part src/origins, src/next_site
 part proofs/routes
 part proofs/signatures
 part proofs/pairs
 part proofs/placement
 part proofs/picks
+part proofs/gains
 part proofs/next_site

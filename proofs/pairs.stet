@@ -177,21 +177,6 @@ proof fn pairs_agree<T: Exact>(items: [T], one: fn(T, T) -> Bool, other: fn(T, T
   claim pair_count(items, one) == pair_count(items, other)
 }
 
-proof fn pairs_add_up<T: Exact>(
-  items: [T],
-  one: fn(T, T) -> Bool,
-  other: fn(T, T) -> Bool,
-  either: fn(T, T) -> Bool,
-) {
-  require every a in items {
-    every b in items { Int(either(a, b)) == Int(one(a, b)) + Int(other(a, b)) }
-  }
-
-  claim pair_count(items, either) == pair_count(items, one) + pair_count(items, other)
-
-  if items.size > 0 { pairs_add_up(items[..items.size - 1], one, other, either) }
-}
-
 proof fn pairs_of_filtered<T: Exact>(
   items: [T],
   is_kept: fn(T) -> Bool,
@@ -217,63 +202,51 @@ proof fn pairs_of_filtered<T: Exact>(
     == if is_kept(last) { rest.filter(is_kept).count(other => test(other, last)) } else { 0 }
 }
 
-spec fn share_a_group(groups: [List<Int>], a: Int, b: Int) -> Bool {
-  any group in groups { group.has(a) and group.has(b) }
-}
-
-proof fn pairs_by_group(
+// If two tests only differ on the pairs with one node, so do their counts.
+proof fn pairs_differ_at(
   count: Int,
-  groups: [List<Int>],
-  test: fn(Int, Int) -> Bool,
-  whole_test: fn(Int, Int) -> Bool,
+  node: Int,
+  one: fn(Int, Int) -> Bool,
+  other: fn(Int, Int) -> Bool,
 ) {
-  require are_tidy_groups(groups, count)
+  require 0 <= node, 0 <= count, not one(node, node), not other(node, node)
   require every a in 0..count {
-    every b in 0..count {
-      whole_test(a, b) == (share_a_group(groups, a, b) and test(a, b))
-    }
+    one(a, node) == one(node, a)
+      and other(a, node) == other(node, a)
+      and every b in 0..count { a == node or b == node or one(a, b) == other(a, b) }
   }
 
-  claim pair_count(range_list(0, count), whole_test) == groups.sum(group => pair_count(group, test))
+  spec nodes = range_list(0, count)
+  claim pair_count(nodes, one) - pair_count(nodes, other)
+    == if node < count {
+      nodes.count(a => one(a, node)) - nodes.count(a => other(a, node))
+    } else {
+      0
+    }
 
-  pairs_in_groups(count, groups, test)
-  pairs_agree(
-    range_list(0, count),
-    whole_test,
-    (a, b) => share_a_group(groups, a, b) and test(a, b),
-  )
+  decreases count
+
+  if count == 0 { return }
+  (rest, last) = (range_list(0, count - 1), count - 1)
+  pairs_differ_at(count - 1, node, one, other)
+  prove nodes == rest + [last] and nodes[..last] == rest
+  if node < last {
+    count_differs_at(rest, node, a => one(a, last), a => other(a, last))
+  } else if node > last {
+    count_same(rest, a => one(a, last), a => other(a, last))
+  }
 }
 
-proof fn pairs_in_groups(count: Int, groups: [List<Int>], test: fn(Int, Int) -> Bool) {
-  require are_tidy_groups(groups, count)
-  claim pair_count(range_list(0, count), (a, b) => share_a_group(groups, a, b) and test(a, b))
-    == groups.sum(group => pair_count(group, test))
+proof fn count_among_nodes(nodes: [Int], node_count: Int, test: fn(Int) -> Bool) {
+  require are_ascending_nodes(nodes, node_count)
+  claim nodes.count(test) == range_list(0, node_count).count(node => nodes.has(node) and test(node))
 
-  nodes = range_list(0, count)
-  if groups.size == 0 {
-    no_pairs(nodes, (a, b) => share_a_group(groups, a, b) and test(a, b))
-    return
+  all = range_list(0, node_count)
+  prove every node in nodes {
+    all[node] == node and all.filter(each => nodes.has(each)).has(node)
   }
 
-  (rest, last) = (groups[..groups.size - 1], groups[groups.size - 1])
-  pairs_in_groups(count, rest, test)
-  pairs_add_up(
-    nodes,
-    (a, b) => share_a_group(rest, a, b) and test(a, b),
-    (a, b) => last.has(a) and last.has(b) and test(a, b),
-    (a, b) => share_a_group(groups, a, b) and test(a, b),
-  )
-  pairs_of_filtered(
-    nodes,
-    node => last.has(node),
-    test,
-    (a, b) => last.has(a) and last.has(b) and test(a, b),
-  )
-  prove every node in last {
-    nodes[node] == node and nodes.filter(each => last.has(each)).has(node)
-  }
-
-  same_members_sorted(nodes.filter(node => last.has(node)), last, (a, b) => a < b)
+  same_members_sorted(all.filter(node => nodes.has(node)), nodes, (a, b) => a < b)
 }
 
 proof fn few_nodes_ascend(nodes: [Int], node_count: Size) {

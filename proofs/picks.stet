@@ -23,53 +23,9 @@ spec fn Network.split_count(self, signatures: Signatures, site: Int) -> Int {
   pair_count(range_list(0, @node_count), (a, b) => @splits(signatures, site, a, b))
 }
 
-spec fn Network.splits_within(self, group: [Int], signatures: Signatures, site: Int) -> Int {
-  pair_count(group, (a, b) => @clue_at(signatures, site, a) != @clue_at(signatures, site, b))
-}
-
-// Whether these are the groups of two or more nodes that share a label.
-spec fn Signatures.has_groups(self, groups: [List<Int>]) -> Bool {
-  are_tidy_groups(groups, @nodes.size) and every a in 0..@nodes.size {
-    every b in 0..a {
-      (@nodes[a].label == @nodes[b].label) == any group in groups { group.has(a) and group.has(b) }
-    }
-  }
-}
-
 spec fn Network.are_bounds(self, signatures: Signatures, gains: [Int]) -> Bool {
   gains.size == @sites.size
     and every at, site in @sites { @split_count(signatures, site) <= gains[at] }
-}
-
-proof fn groups_have_every_split(
-  network: Network,
-  signatures: Signatures,
-  site: Int,
-  groups: [List<Int>],
-) {
-  require signatures.nodes.size == network.node_count, signatures.has_groups(groups)
-  claim network.split_count(signatures, site)
-    == groups.sum(group => network.splits_within(group, signatures, site))
-
-  pairs_by_group(
-    network.node_count,
-    groups,
-    (a, b) => network.clue_at(signatures, site, a) != network.clue_at(signatures, site, b),
-    (a, b) => network.splits(signatures, site, a, b),
-  )
-}
-
-proof fn few_splits_so_far(
-  network: Network,
-  signatures: Signatures,
-  site: Int,
-  groups: [List<Int>],
-  count: Int,
-) {
-  require 0 <= count <= groups.size
-  require network.split_count(signatures, site)
-    == groups.sum(group => network.splits_within(group, signatures, site))
-  claim 0 <= groups[..count].sum(group => network.splits_within(group, signatures, site)) <= 1 << 60
 }
 
 proof fn splits_are_gained(network: Network, signatures: Signatures, site: Int) {

@@ -40,6 +40,15 @@ spec fn Network.are_labeled(
     }
 }
 
+// Whether these are the groups of two or more nodes that share a label.
+spec fn Signatures.has_groups(self, groups: [List<Int>]) -> Bool {
+  are_tidy_groups(groups, @nodes.size) and every a in 0..@nodes.size {
+    every b in 0..a {
+      (@nodes[a].label == @nodes[b].label) == any group in groups { group.has(a) and group.has(b) }
+    }
+  }
+}
+
 spec fn Signature.key(self, start: StartTime, time: TravelTime?) -> (Int, Int?) {
   (@label, @clue(start, time))
 }

@@ -175,14 +175,14 @@ fn Network.best_site(
   claim never panics
   claim terminates
 
-  groups = signatures.groups()
+  sizes = signatures.group_sizes()
   var most_seen = 0
   for _ in 0..tries {
     invariant @are_bounds(signatures, gains)
     invariant most_seen == 0 or any site in @sites { @split_count(signatures, site) == most_seen }
 
     leader = try find_leader(gains)
-    gain = @gain(@sites[leader], signatures, groups)
+    gain = @gain(@sites[leader], signatures, sizes)
     if gain == gains[leader] { return @sites[leader] }
     gains[leader] = gain
     most_seen = max(most_seen, gain)
@@ -193,7 +193,7 @@ fn Network.best_site(
       gains[i] < most_seen or gains[i] == @split_count(signatures, @sites[i])
     }
 
-    if gains[at] >= most_seen { gains[at] = @gain(@sites[at], signatures, groups) }
+    if gains[at] >= most_seen { gains[at] = @gain(@sites[at], signatures, sizes) }
   })
 
   @sites[try find_leader(gains)]
@@ -211,48 +211,6 @@ fn find_leader(gains: [PairCount]) -> Int? {
 
   leader = try gains.find_min_by(gain => -gain)
   if gains[leader] > 0 { leader } else { none }
-}
-
-// How many pairs within these groups a sensor at the site would tell apart.
-fn Network.gain(self, site: Int, signatures: Signatures, groups: [List<Int>]) -> PairCount {
-  proved require @sites.has(site)
-  proved require signatures.nodes.size == @node_count, signatures.has_groups(groups)
-  claim result == @split_count(signatures, site)
-  claim never panics
-  claim terminates
-
-  proof groups_have_every_split(self, signatures, site, groups)
-  var total = 0
-  for at, group in groups {
-    invariant total == groups[..at].sum(done => @splits_within(done, signatures, site))
-
-    proof few_splits_so_far(self, signatures, site, groups, at + 1)
-    total += @gain_within(group, site, signatures)
-  }
-
-  total
-}
-
-fn Network.gain_within(self, group: [Int], site: Int, signatures: Signatures) -> PairCount {
-  proved require @sites.has(site),
-    signatures.nodes.size == @node_count,
-    are_ascending_nodes(group, @node_count)
-  claim result == @splits_within(group, signatures, site)
-  claim never panics
-  claim terminates
-
-  proof few_nodes_ascend(group, @node_count)
-  clues = group.filter_map(
-    node => signatures.nodes[node].clue(signatures.start, @travel_time(node, site))
-  )
-  prove clues == group.filter_map(node => @clue_at(signatures, site, node))
-  proof apart_pairs_are_gaps(
-    group,
-    node => @clue_at(signatures, site, node),
-    node => @clue_at(signatures, site, node),
-    (a, b) => @clue_at(signatures, site, a) != @clue_at(signatures, site, b),
-  )
-  unequal_pairs(clues, group.size)
 }
 
 // When the start is unknown, nodes that no sensor hears yet may need two sensors to tell them

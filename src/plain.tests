@@ -17,7 +17,7 @@ pub fn look_alikes(network: Network, sensors: [Int], start: StartTime) -> List<L
     .filter(group => group.size > 1)
 }
 
-fn alike_pairs(network: Network, sensors: [Int], start: StartTime, among: [Int]) -> Int {
+pub fn alike_pairs(network: Network, sensors: [Int], start: StartTime, among: [Int]) -> Int {
   signatures = among.map(node => signature(network, sensors, start, node))
   var pairs = 0
   for at, one in signatures { pairs += signatures[..at].count(other => other == one) }

@@ -1,0 +1,109 @@
+// Why a site's outliers and the sizes of the groups give its gain.
+
+part of locating
+
+spec fn Signatures.label_of(self, node: Int) -> Int { @nodes.get(node)?.label else -1 }
+
+spec fn Network.key_at(self, signatures: Signatures, site: Int, node: Int) -> (Int, Int?) {
+  (signatures.label_of(node), @clue_at(signatures, site, node))
+}
+
+spec fn Signatures.group_size(self, label: Int) -> Int {
+  range_list(0, @nodes.size).count(node => @label_of(node) == label)
+}
+
+spec fn Signatures.has_sizes(self, sizes: [Int]) -> Bool {
+  sizes.size == @nodes.size and every label, size in sizes { size == @group_size(label) }
+}
+
+// Whether the rest of each group all get one clue from the site, and none of these nodes gets it.
+spec fn Network.are_outliers(self, nodes: [Int], signatures: Signatures, site: Int) -> Bool {
+  are_ascending_nodes(nodes, @node_count) and every a in 0..@node_count {
+    every b in 0..@node_count {
+      if signatures.label_of(a) == signatures.label_of(b) and not nodes.has(b) {
+        nodes.has(a) == (@clue_at(signatures, site, a) != @clue_at(signatures, site, b))
+      }
+    }
+  }
+}
+
+// Whether two nodes of one group are apart once those that are gone have been sorted by their
+// clues.
+spec fn Network.are_parted(
+  self,
+  signatures: Signatures,
+  site: Int,
+  gone: [Int],
+  a: Int,
+  b: Int,
+) -> Bool {
+  signatures.label_of(a) == signatures.label_of(b)
+    and if gone.has(a) and gone.has(b) {
+      @clue_at(signatures, site, a) != @clue_at(signatures, site, b)
+    } else {
+      gone.has(a) or gone.has(b)
+    }
+}
+
+spec fn Network.pairs_parted(self, signatures: Signatures, site: Int, gone: [Int]) -> Int {
+  opaque
+
+  claim 0 <= result <= @node_count * @node_count
+
+  pair_count(range_list(0, @node_count), (a, b) => @are_parted(signatures, site, gone, a, b))
+}
+
+proof fn outliers_have_every_split(
+  network: Network,
+  signatures: Signatures,
+  site: Int,
+  outliers: [Int],
+) {
+  require signatures.nodes.size == network.node_count,
+    network.are_outliers(outliers, signatures, site)
+  claim network.pairs_parted(signatures, site, outliers[..0]) == 0
+  claim network.pairs_parted(signatures, site, outliers) == network.split_count(signatures, site)
+
+  nodes = range_list(0, network.node_count)
+  no_pairs(nodes, (a, b) => network.are_parted(signatures, site, outliers[..0], a, b))
+  pairs_agree(
+    nodes,
+    (a, b) => network.are_parted(signatures, site, outliers, a, b),
+    (a, b) => network.splits(signatures, site, a, b),
+  )
+}
+
+proof fn one_more_outlier(
+  network: Network,
+  signatures: Signatures,
+  site: Int,
+  gone: [Int],
+  node: Int,
+) {
+  require signatures.nodes.size == network.node_count
+  require are_ascending_nodes(gone, node), 0 <= node < network.node_count
+  claim network.pairs_parted(signatures, site, gone + [node])
+    == network.pairs_parted(signatures, site, gone)
+      + signatures.group_size(signatures.label_of(node))
+      - 1
+      - gone.count(each => signatures.label_of(each) == signatures.label_of(node))
+      - gone.count(
+        each => network.key_at(signatures, site, each) == network.key_at(signatures, site, node)
+      )
+
+  (nodes, more) = (range_list(0, network.node_count), gone + [node])
+  (label, key) = (signatures.label_of(node), network.key_at(signatures, site, node))
+  pairs_differ_at(
+    network.node_count,
+    node,
+    (a, b) => network.are_parted(signatures, site, more, a, b),
+    (a, b) => network.are_parted(signatures, site, gone, a, b),
+  )
+  count_among_nodes(gone, network.node_count, each => signatures.label_of(each) == label)
+  count_among_nodes(more, network.node_count, each => network.key_at(signatures, site, each) == key)
+  prove nodes.count(a => network.are_parted(signatures, site, gone, a, node))
+    == nodes.count(a => gone.has(a) and signatures.label_of(a) == label)
+  prove nodes.count(a => network.are_parted(signatures, site, more, a, node))
+      + nodes.count(a => more.has(a) and network.key_at(signatures, site, a) == key)
+    == signatures.group_size(label)
+}
