@@ -27,6 +27,46 @@ spec fn Network.are_outliers(self, nodes: [Int], signatures: Signatures, site: I
   }
 }
 
+spec fn Network.is_current(self, kept: Kept, signatures: Signatures, site: Int) -> Bool {
+  kept.uses_left == 0 or @are_outliers(kept.outliers, signatures, site)
+}
+
+spec fn Network.are_current(self, kept: [Kept], signatures: Signatures) -> Bool {
+  kept.size == @sites.size and every at, site in @sites { @is_current(kept[at], signatures, site) }
+}
+
+proof fn sensor_keeps_outliers(
+  network: Network,
+  sensor: Int,
+  before: Signatures,
+  after: Signatures,
+  site: Int,
+  kept: Kept,
+) {
+  require before.nodes.size == network.node_count, is_split_by(network, sensor, before, after)
+  require network.is_current(kept, before, site)
+  claim if range_list(0, network.node_count)
+        .count(node => network.clue_may_change(before, after, site, node))
+      == 0 {
+    network.is_current(kept, after, site)
+  }
+
+  if range_list(0, network.node_count)
+        .count(node => network.clue_may_change(before, after, site, node))
+      > 0 {
+    return
+  }
+
+  prove every node in 0..network.node_count {
+    range_list(0, network.node_count)[node] == node
+      and not network.clue_may_change(before, after, site, node)
+  }
+
+  prove every node in 0..network.node_count {
+    network.clue_at(after, site, node) == network.clue_at(before, site, node)
+  }
+}
+
 // Whether two nodes of one group are apart once those that are gone have been sorted by their
 // clues.
 spec fn Network.are_parted(

@@ -12,7 +12,12 @@ test "a site's gain is the pairs that no longer look alike" (
   (sensors, all) = (network.sites.filter(_ => rng.below(4) == 0), nodes(network.node_count))
   signatures = network.signatures(sensors, start)
   for site in network.sites {
-    expect network.gain(site, signatures, signatures.group_sizes())
+    expect network.gain_from(
+      network.outliers(site, signatures),
+      site,
+      signatures,
+      signatures.group_sizes(),
+    )
       == plain.alike_pairs(network, sensors, start, all)
         - plain.alike_pairs(network, sensors + [site], start, all)
   }

@@ -59,8 +59,16 @@ pub spec fn Network.are_greedy_picks(self, picks: [Int], start: StartTime) -> Bo
   every at, pick in picks { @is_best_pick(picks[..at], start, pick) }
 }
 
+// These only affect time and memory.
+type Tuning {
+  // How many sites to try one by one before scoring the rest on every core.
+  tries: Size = 16,
+  // A site's outliers are kept only if they're at most one in this many of the nodes.
+  min_uses: Size = 16,
+}
+
 // Adds the best site until the nodes have `goal` distinct signatures.
-fn Network.pick_sensors(self, start: StartTime, goal: Int, tries: Size) -> List<Int> {
+fn Network.pick_sensors(self, start: StartTime, goal: Int, tuning: Tuning) -> List<Int> {
   proved require @is_goal(start, goal)
   claim is_subset(result, @sites)
     and @are_enough(result, start)
@@ -70,38 +78,42 @@ fn Network.pick_sensors(self, start: StartTime, goal: Int, tries: Size) -> List<
 
   var sensors = List<Int>(), signatures = Signatures.new(@node_count, start)
   var gains: List<PairCount> = List.filled(@sites.size, @node_count * @node_count)
+  var kept = List.filled(@sites.size, Kept {})
   while signatures.distinct_count() < goal {
     invariant signatures.start == start and signatures.sensors == sensors and @are_true(signatures)
 
-    // Each pick so far was the best, and no remembered gain is too low.
-    invariant @are_greedy_picks(sensors, start) and @are_bounds(signatures, gains)
+    // Each pick so far was the best, no remembered gain is too low, and no kept list is wrong.
+    invariant @are_greedy_picks(sensors, start)
+      and @are_bounds(signatures, gains)
+      and @are_current(kept, signatures)
 
     // No site is picked twice.
     decreases @sites.count(site => not sensors.has(site))
 
-    sensor = @best_pick(signatures, edit gains, tries)
+    sensor = @best_pick(signatures, edit gains, edit kept, tuning)
     sensors.push(sensor)
     after = signatures.with_sensor(self, sensor)
     proof sensor_keeps_signatures(self, signatures.sensors, sensor, signatures, after)
-    @raise_bounds(signatures, sensor, after, edit gains)
+    @allow_for_new_references(signatures, sensor, after, edit gains, edit kept)
     signatures = after
   }
 
   sensors
 }
 
-// Keeps each site's gain within its bound when a sensor is added. A gain can only grow by pairs of
-// nodes that the site hears, and that have just got a reference to measure it against.
-fn Network.raise_bounds(
+// A new sensor changes a site's clue only for nodes that the site hears, and that have just got a
+// reference to measure it against. Then its gain may grow by their pairs, and its outliers change.
+fn Network.allow_for_new_references(
   self,
   before: Signatures,
   sensor: Int,
   after: Signatures,
   edit gains: List<PairCount>,
+  edit kept: List<Kept>,
 ) {
   proved require @are_true(before), @sites.has(sensor), is_split_by(self, sensor, before, after)
-  proved require @are_bounds(before, gains)
-  claim @are_bounds(after, gains)
+  proved require @are_bounds(before, gains), @are_current(kept, before)
+  claim @are_bounds(after, gains) and @are_current(kept, after)
   claim never panics
   claim terminates
 
@@ -116,11 +128,19 @@ fn Network.raise_bounds(
       if i < at { @split_count(after, each) <= gains[i] } else { gains[i] == (old gains)[i] }
     }
 
+    invariant kept.size == @sites.size and every i, each in @sites {
+      @is_current(kept[i], if i < at { after } else { before }, each)
+    }
+
     count = newly_heard.count(node => @travel_time(node, site) is not none)
     prove count
       == range_list(0, @node_count).count(node => @clue_may_change(before, after, site, node))
     proof sensor_adds_few_splits(self, sensor, before, after, site)
-    gains[at] = min(gains[at] + count * count, @node_count * @node_count)
+    proof sensor_keeps_outliers(self, sensor, before, after, site, kept[at])
+    if count > 0 {
+      gains[at] = min(gains[at] + count * count, @node_count * @node_count)
+      kept[at] = Kept {}
+    }
   }
 }
 
@@ -129,12 +149,16 @@ fn Network.best_pick(
   self,
   signatures: Signatures,
   edit gains: List<PairCount>,
-  tries: Size,
+  edit kept: List<Kept>,
+  tuning: Tuning,
 ) -> Int {
-  proved require @are_true(signatures), @are_bounds(signatures, gains)
+  proved require @are_true(signatures),
+    @are_bounds(signatures, gains),
+    @are_current(kept, signatures)
   proved require not @are_enough(signatures.sensors, signatures.start)
   claim @is_best_pick(signatures.sensors, signatures.start, result)
     and @are_bounds(signatures, gains)
+    and @are_current(kept, signatures)
   claim @sites.has(result) and not signatures.sensors.has(result)
   claim never panics
   claim terminates
@@ -145,15 +169,12 @@ fn Network.best_pick(
     splits_are_gained(self, signatures, site)
   }
 
-  pick = @best_site(signatures, edit gains, tries) else @best_reference(signatures)
+  pick = @best_site(signatures, edit gains, edit kept, tuning) else @best_reference(signatures)
   proof sensor_gains_nothing(self, signatures.sensors, signatures.start, pick)
   pick
 }
 
 type PairCount = Int where 0 <= it <= 1 << 60
-
-// How many sites to try one by one before scoring the rest on every core. It only affects speed.
-const quick_tries = 16
 
 // The site that tells apart the most pairs that still look alike, unless none tells any apart.
 // `gains` has an upper bound on each site's gain. So a site needn't be scored again if another is
@@ -162,10 +183,13 @@ fn Network.best_site(
   self,
   signatures: Signatures,
   edit gains: List<PairCount>,
-  tries: Size,
+  edit kept: List<Kept>,
+  tuning: Tuning,
 ) -> Int? {
-  proved require signatures.nodes.size == @node_count, @are_bounds(signatures, gains)
-  claim @are_bounds(signatures, gains)
+  proved require signatures.nodes.size == @node_count,
+    @are_bounds(signatures, gains),
+    @are_current(kept, signatures)
+  claim @are_bounds(signatures, gains) and @are_current(kept, signatures)
   claim if result is some(pick) {
     is_winner(@sites, pick, site => @split_count(signatures, site))
   } else {
@@ -177,23 +201,26 @@ fn Network.best_site(
 
   sizes = signatures.group_sizes()
   var most_seen = 0
-  for _ in 0..tries {
-    invariant @are_bounds(signatures, gains)
+  for _ in 0..tuning.tries {
+    invariant @are_bounds(signatures, gains) and @are_current(kept, signatures)
     invariant most_seen == 0 or any site in @sites { @split_count(signatures, site) == most_seen }
 
     leader = try find_leader(gains)
-    gain = @gain(@sites[leader], signatures, sizes)
+    gain = @gain(@sites[leader], signatures, sizes, edit kept[leader], tuning.min_uses)
     if gain == gains[leader] { return @sites[leader] }
     gains[leader] = gain
     most_seen = max(most_seen, gain)
   }
 
   parallel.each_index(@sites.size, at => {
+    invariant @are_current(kept, signatures)
     invariant @are_bounds(signatures, gains) and every i in 0..at {
       gains[i] < most_seen or gains[i] == @split_count(signatures, @sites[i])
     }
 
-    if gains[at] >= most_seen { gains[at] = @gain(@sites[at], signatures, sizes) }
+    if gains[at] >= most_seen {
+      gains[at] = @gain(@sites[at], signatures, sizes, edit kept[at], tuning.min_uses)
+    }
   })
 
   @sites[try find_leader(gains)]

@@ -48,7 +48,7 @@ pub fn Network.place_sensors(self, start: StartTime) -> Placement {
   prove @lists_look_alikes(@sites, start, indistinguishable)
   goal = at_best.distinct_count()
   proof all_sites_set_the_goal(self, at_best)
-  picks = @pick_sensors(start, goal, quick_tries)
+  picks = @pick_sensors(start, goal, Tuning {})
   sensors = @without_redundant(picks, @signatures([], start), goal)
   proof enough_is_as_complete(self, sensors, start)
   Placement { sensors, is_complete: indistinguishable.is_empty(), indistinguishable }

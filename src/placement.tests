@@ -72,15 +72,18 @@ test "the picks are the same in large networks with one-way links and several pi
   expect network.place_sensors(start).sensors == plain.placed_sensors(network, start)
 }
 
-type Tries = Size where it <= 4
+type Few = Size where it <= 4
 
-// With so few tries, even a small network often runs out of them.
-test "the picks don't depend on how many sites are tried one by one" (
+// With such low settings, even a small network often runs out of tries, and keeps some outliers.
+test "the picks don't depend on how many sites are tried one by one, or on what's kept" (
   seed: u64,
+  scale: Scale,
   start: StartTime,
-  tries: Tries,
+  tries: Few,
+  min_uses: Few,
 ) {
-  network = sample(seed).network()
+  network = scale.sample(seed).network()
   goal = network.signatures(network.sites, start).distinct_count()
-  expect network.pick_sensors(start, goal, tries) == plain.picks(network, start)
+  expect network.pick_sensors(start, goal, Tuning { tries, min_uses })
+    == plain.picks(network, start)
 }
