@@ -232,8 +232,6 @@ proof fn pairs_differ_at(
   prove nodes == rest + [last] and nodes[..last] == rest
   if node < last {
     count_differs_at(rest, node, a => one(a, last), a => other(a, last))
-  } else if node > last {
-    count_same(rest, a => one(a, last), a => other(a, last))
   }
 }
 

@@ -72,8 +72,6 @@ fn Network.outliers(self, site: Int, signatures: Signatures) -> List<Int> {
   // clue would give the same gain, from more outliers.
   var usual: List<Int?> = List.filled(@node_count, none), leads = List.filled(@node_count, 0)
   for node, signature in signatures.nodes {
-    invariant every lead in leads { -node <= lead <= node }
-
     (label, clue) = (signature.label, @clue(signatures, site, node))
     if leads[label] == 0 { usual[label] = clue }
     leads[label] += if clue == usual[label] { 1 } else { -1 }

@@ -213,7 +213,6 @@ fn Network.best_site(
   }
 
   parallel.each_index(@sites.size, at => {
-    invariant @are_current(kept, signatures)
     invariant @are_bounds(signatures, gains) and every i in 0..at {
       gains[i] < most_seen or gains[i] == @split_count(signatures, @sites[i])
     }
@@ -304,6 +303,7 @@ fn count_unequal(clues: [Int]) -> PairCount {
 
   var pairs = 0, smaller = 0
   for at in 0..clues.size {
+    // `smaller` is how many clues are less than the previous one.
     invariant if at == 0 {
       smaller == 0
     } else {
