@@ -70,6 +70,7 @@ A network keeps 8 bytes for each pair of a node and a site, so 10,000 of each ta
 
 **Locating an event**
 - The true origin is never excluded when the readings are within the tolerance, and each candidate could have given all the readings. proved.stet says this of your own links, from `Network.new` through to `locate`. The candidates are in ascending order, with no repeats.
+- Exact readings from all of a placement's sensors leave two candidates only if it listed them together, so a complete one leaves no more than one. If it was made for a known start, you have to pass the start.
 - A suggested site is a permitted one that has no reading yet. Its `pairs_told_apart` is exact, and no site is sure to tell apart more.
 - If no site is suggested, no readings from the unread sites could keep some candidates and rule out others.
 

@@ -1,5 +1,5 @@
 // Rules about several calls together, in terms of the links and sites that the user supplied.
-import ./locating { Link, Network, Reading, TravelTime, is_quickest, may_be }
+import ./locating { Link, Network, Reading, StartTime, TravelTime, is_quickest, may_be }
 
 // Whether an event at this origin and start time could have given the reading, by these links.
 pub spec fn could_give(
@@ -61,4 +61,30 @@ pub proof fn sure_pair_is_told_apart(
   require not network.may_read_alike(readings, tolerance, started_at, extra.site, a, b)
   claim not (network.is_candidate(readings + [extra], tolerance, started_at, a)
     and network.is_candidate(readings + [extra], tolerance, started_at, b))
+}
+
+// Exact readings from a placement's sensors leave two candidates only if it listed them together.
+// So if it's complete, they leave no more than one.
+pub proof fn placement_finds_the_origin(
+  network: Network,
+  start: StartTime,
+  readings: [Reading],
+  started_at: Int?,
+  a: Int,
+  b: Int,
+) {
+  require start is :unknown or started_at is not none
+  require b < a
+  claim if network.place_sensors(start) returns placement {
+    if network.locate(readings, 0, started_at) returns location {
+      if (every sensor in placement.sensors {
+        any reading in readings { reading.site == sensor }
+      })
+          and location.candidates.has(a)
+          and location.candidates.has(b) {
+        not placement.is_complete
+          and any group in placement.indistinguishable { group.has(a) and group.has(b) }
+      }
+    }
+  }
 }
