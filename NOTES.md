@@ -1,8 +1,10 @@
 # Notes
 
 ## Open questions
+- **Must some sensor hear every node?** The spec only asks for distinct signatures, and being heard by no sensor is one. So on the one-way line 0 → 1 → 2 → 3, with a known start, a sensor at node 2 alone is a complete placement, though a leak at node 3 looks like no leak at all. The alternative is to count "nothing happened" as one more origin to tell apart, which would sometimes take another sensor.
 - **Should a placement allow for the tolerance?** The spec brings in the tolerance only with the readings, so a placement compares exact times. A complete placement always gives one candidate for exact readings, but may give several for inexact ones.
 - **What makes an extra place the best?** The spec doesn't say. Here it's the permitted site without a reading that is sure to tell apart the most pairs of candidates, whatever it reads within the tolerance.
+- **Should `next` look further than one new reading?** With an unknown start, a first reading is suggested even if no second one could make use of it. And a site is never suggested twice, though a second reading with a different error could help. The alternatives are to suggest nothing in the first case, and a repeat in the second.
 - **Which site comes first when the start is unknown?** One arrival time alone tells no nodes apart, so the spec's rule would stop with no sensors. Whenever no single site helps, we pick the one that would best tell apart the nodes that no sensor hears yet if the start were known, and carry on.
 
 ## Rules that must always hold
@@ -18,7 +20,7 @@
 - A signal takes the quickest route, and only its first arrival counts.
 - A link may take no time, repeat another or lead back to its own node.
 - The order of links, sites and readings never matters, and a site that's listed twice counts once.
-- Among sites that are sure to tell apart equally many pairs, the one where the candidates' readings differ most is suggested. So with an unknown start, a first reading may be suggested even if no second one could follow.
+- Among sites that are sure to tell apart equally many pairs, the one where the candidates' readings differ most is suggested.
 - Between equally good sites, the one with the lowest number wins.
 - Redundant sensors are dropped in the order in which they were picked.
 - A site may have several readings, and a candidate has to fit them all.

@@ -45,6 +45,7 @@ The other calls fail with a `Problem` for a node that doesn't exist, a sensor th
 - An event starts at a node. To find one partway along a pipe, split the pipe with more nodes.
 - A reading of `:unreached` says that the signal never gets there. If a sensor is broken, or may still hear it, leave its reading out.
 - No candidates means that some reading is outside the tolerance, or that the travel times are wrong. Make the tolerance cover the error in both.
+- Complete doesn't mean that every event is heard. With one-way links or separate pieces, one node's signature may be that no sensor hears it, so an event there would raise no alarm. To find such nodes, give `locate` an `:unreached` reading for every sensor, and then add a sensor that hears them.
 - A placement compares exact times, so even a complete one may leave several candidates when the tolerance isn't 0. None of its sensors can be spared, but a smaller set may exist.
 
 ## Size and speed

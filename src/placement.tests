@@ -28,6 +28,14 @@ test "with no sites, only a network of fewer than two nodes is complete" {
   expect placement.sensors.is_empty() and placement.is_complete == (node_count < 2)
 }
 
+test "a complete placement may leave one node that no sensor hears" {
+  links = even_links([(0, 1), (1, 2), (2, 3)]).map(link => Link { ..link, is_one_way: true })
+  sewer = Network.new(4, links, nodes(4))
+  placement = sewer.place_sensors(each(StartTime.all))
+  silence = placement.sensors.map(site => Reading { site, arrival: :unreached })
+  expect placement.is_complete and sewer.locate(silence, 0, none).candidates == [3]
+}
+
 test "a first pick is dropped once later ones do its work" {
   // The middle node has a different time to each node, so it's picked as the first reference.
   links = [Link { from: 0, to: 1, time: 10 }, Link { from: 0, to: 2, time: 20 }]
