@@ -1,5 +1,5 @@
 // Times each call on a large network in which every node is a permitted site.
-import locating { Reading, StartTime }
+import locating { StartTime }
 import ./shapes { Shape }
 
 fn run(shape: Shape, node_count: Size) {
@@ -7,9 +7,9 @@ fn run(shape: Shape, node_count: Size) {
   network = shape.network(node_count)
   Console.print("new: {Clock.monotonic() - began}")
 
-  // One arrival time leaves every node a candidate, which is the slowest case.
+  // With no readings every node is a candidate, which is the slowest case.
   began = Clock.monotonic()
-  location = network.locate([Reading { site: 0, arrival: :at(0) }], 3, none)
+  location = network.locate([], 3, none)
   Console.print("locate: {location.candidates.size} candidates in {Clock.monotonic() - began}")
 
   for start in StartTime.all {
