@@ -28,12 +28,18 @@ test "with no sites, only a network of fewer than two nodes is complete" {
   expect placement.sensors.is_empty() and placement.is_complete == (node_count < 2)
 }
 
-test "a complete placement may leave one node that no sensor hears" {
+// The one-way line 0 → 1 → 2 → 3.
+fn sewer(sites: [Int]) -> Network {
   links = even_links([(0, 1), (1, 2), (2, 3)]).map(link => Link { ..link, is_one_way: true })
-  sewer = Network.new(4, links, nodes(4))
-  placement = sewer.place_sensors(each(StartTime.all))
+  Network.new(4, links, sites)
+}
+
+test "a leak at the end of a one-way line doesn't look like no leak at all" {
+  network = sewer(nodes(4))
+  placement = network.place_sensors(each(StartTime.all))
   silence = placement.sensors.map(site => Reading { site, arrival: :unreached })
-  expect placement.is_complete and sewer.locate(silence, 0, none).candidates == [3]
+  expect placement.is_complete
+  expect network.locate(silence, 0, none).candidates == []
 }
 
 test "a first pick is dropped once later ones do its work" {
