@@ -1,5 +1,7 @@
 // Rules about several calls together, in terms of the links and sites that the user supplied.
-import ./locating { Link, Network, Reading, StartTime, TravelTime, is_quickest, may_be }
+import ./locating {
+  Link, Network, Reading, Route, StartTime, TravelTime, is_quickest, is_route, may_be,
+}
 
 // Whether an event at this origin and start time could have given the reading, by these links.
 pub spec fn could_give(
@@ -61,6 +63,32 @@ pub proof fn sure_pair_is_told_apart(
   require not network.may_read_alike(readings, tolerance, started_at, extra.site, a, b)
   claim not (network.is_candidate(readings + [extra], tolerance, started_at, a)
     and network.is_candidate(readings + [extra], tolerance, started_at, b))
+}
+
+// An event is missed only if none of the user's sites could have heard it, and never if the
+// placement is complete.
+pub proof fn no_event_is_missed(
+  node_count: Size,
+  links: [Link],
+  sites: [Int],
+  start: StartTime,
+  origin: Int,
+) {
+  require 0 <= origin < node_count
+  claim if Network.new(node_count, links, sites) returns network {
+    if network.place_sensors(start) returns placement {
+      if placement.is_complete or reaches_any(links, origin, sites) {
+        reaches_any(links, origin, placement.sensors)
+      }
+    }
+  }
+}
+
+// Whether a signal can get from the origin to one of these nodes, by these links.
+pub spec fn reaches_any(links: [Link], origin: Int, nodes: [Int]) -> Bool {
+  any node in nodes {
+    any route: Route { is_route(links, route.hops, origin, node) }
+  }
 }
 
 // Exact readings from a placement's sensors leave two candidates only if it listed them together.

@@ -20,6 +20,13 @@ pub spec fn Network.are_enough(self, sensors: [Int], start: StartTime) -> Bool {
   }
 }
 
+// Whether these sensors hear every node that some permitted site could.
+pub spec fn Network.hear_enough(self, sensors: [Int]) -> Bool {
+  every node in 0..@node_count {
+    if @is_heard(@sites, node) { @is_heard(sensors, node) }
+  }
+}
+
 pub spec fn is_subset(some_nodes: [Int], nodes: [Int]) -> Bool {
   every node in some_nodes { nodes.has(node) }
 }
@@ -27,9 +34,12 @@ pub spec fn is_subset(some_nodes: [Int], nodes: [Int]) -> Bool {
 // Chooses sensors that tell apart all the nodes that the permitted sites can. None of them can be
 // spared, though a smaller set may exist.
 pub fn Network.place_sensors(self, start: StartTime) -> Placement {
-  claim result.is_complete == @all_differ(result.sensors, start)
+  claim result.is_complete
+    == (@all_differ(result.sensors, start)
+      and every node in 0..@node_count { @is_heard(result.sensors, node) })
   claim @lists_look_alikes(@sites, start, result.indistinguishable)
   claim is_subset(result.sensors, @sites) and @are_enough(result.sensors, start)
+  claim @hear_enough(result.sensors)
 
   // No sensor is redundant.
   claim every at in 0..result.sensors.size { not @are_enough(result.sensors.without(at), start) }

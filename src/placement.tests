@@ -34,12 +34,28 @@ fn sewer(sites: [Int]) -> Network {
   Network.new(4, links, sites)
 }
 
+// The origins of the events that would look like no event at all.
+fn missed_origins(network: Network, sensors: [Int]) -> List<Int> {
+  network.locate(sensors.map(site => Reading { site, arrival: :unreached }), 0, none).candidates
+}
+
 test "a leak at the end of a one-way line doesn't look like no leak at all" {
   network = sewer(nodes(4))
   placement = network.place_sensors(each(StartTime.all))
-  silence = placement.sensors.map(site => Reading { site, arrival: :unreached })
   expect placement.is_complete
-  expect network.locate(silence, 0, none).candidates == []
+  expect missed_origins(network, placement.sensors) == []
+}
+
+test "the sensors miss only what every site would, and nothing if they're complete" (
+  seed: u64,
+  scale: Scale,
+  start: StartTime,
+) {
+  network = scale.sample(seed).network()
+  placement = network.place_sensors(start)
+  missed = missed_origins(network, placement.sensors)
+  expect missed == missed_origins(network, network.sites)
+  if placement.is_complete { expect missed == [] }
 }
 
 test "a first pick is dropped once later ones do its work" {

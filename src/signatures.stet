@@ -31,6 +31,11 @@ spec fn Network.have_same_gaps(self, sensors: [Int], a: Int, b: Int) -> Bool {
   }
 }
 
+// Whether there's a route from the node to one of the sensors.
+pub spec fn Network.is_heard(self, sensors: [Int], node: Int) -> Bool {
+  any s in sensors { @time(node, s) is not none }
+}
+
 // Whether every node has a distinct signature.
 pub spec fn Network.all_differ(self, sensors: [Int], start: StartTime) -> Bool {
   every a in 0..@node_count {
