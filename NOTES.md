@@ -1,7 +1,6 @@
 # Notes
 
 ## Open questions
-- **Must some sensor hear every node?** The spec only asks for distinct signatures, and being heard by no sensor is one. So on the one-way line 0 → 1 → 2 → 3, with a known start, a sensor at node 2 alone is a complete placement, though a leak at node 3 looks like no leak at all. The alternative is to count "nothing happened" as one more origin to tell apart, which would sometimes take another sensor.
 - **Should a placement allow for the tolerance?** The spec brings in the tolerance only with the readings, so a placement compares exact times. A complete placement always gives one candidate for exact readings, but may give several for inexact ones.
 - **What makes an extra place the best?** The spec doesn't say. Here it's the permitted site without a reading that is sure to tell apart the most pairs of candidates, whatever it reads within the tolerance.
 - **Should `next` look further than one new reading?** With an unknown start, a first reading is suggested even if no second one could make use of it. And a site is never suggested twice, though a second reading with a different error could help. The alternatives are to suggest nothing in the first case, and a repeat in the second.
@@ -10,11 +9,12 @@
 ## Rules that must always hold
 1. The true origin is never excluded when the readings are within the stated tolerance.
 2. A node is a candidate only if an event there could have given all the readings.
-3. A placement is called complete only if every node has a distinct signature.
+3. A placement is called complete only if every node is heard and has a distinct signature.
 4. Nodes that no permitted sensors could tell apart are listed together, and no others are.
 5. The chosen sensors are at permitted sites, and tell apart every pair that all the sites together could.
-6. No chosen sensor is redundant.
-7. No other site is sure to tell apart more pairs of candidates than the one that's suggested.
+6. If any permitted site could hear an event, one of the chosen sensors hears it.
+7. No chosen sensor is redundant: with any one gone, the rest would confuse two nodes that they told apart, or miss a node that they heard.
+8. No other site is sure to tell apart more pairs of candidates than the one that's suggested.
 
 ## Other rules
 - A signal takes the quickest route, and only its first arrival counts.
@@ -22,6 +22,7 @@
 - The order of links, sites and readings never matters, and a site that's listed twice counts once.
 - Among sites that are sure to tell apart equally many pairs, the one where the candidates' readings differ most is suggested.
 - Between equally good sites, the one with the lowest number wins.
-- Redundant sensors are dropped in the order in which they were picked.
+- Once no more pairs can be told apart, if a node that a permitted site could hear is still unheard, the lowest-numbered site that hears it is picked too.
+- Redundant sensors are then dropped in the order in which they were picked.
 - A site may have several readings, and a candidate has to fit them all.
 - An event starts at a time that's an Int. When sites are compared, an arrival that would be past the end of that range counts like any other.

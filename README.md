@@ -42,10 +42,10 @@ demo/main.stet is a longer example, which follows the suggestions for extra read
 The other calls fail with a `Problem` for a node that doesn't exist, a sensor that isn't at a permitted site, a negative tolerance, or more than 2^30 nodes or link directions.
 
 - Nodes are numbered from 0. Times are whole numbers in one unit of your choice, such as microseconds. A link's time is a u32, and a reading may be any Int.
+- A sensor hears a node if there's a route from the node to the sensor, and it hears its own node. A placement is complete if its sensors hear every node and give each a distinct signature.
 - An event starts at a node. To find one partway along a pipe, split the pipe with more nodes.
 - A reading of `:unreached` says that the signal never gets there. If a sensor is broken, or may still hear it, leave its reading out.
 - No candidates means that some reading is outside the tolerance, or that the travel times are wrong. Make the tolerance cover the error in both.
-- Complete doesn't mean that every event is heard. With one-way links or separate pieces, one node's signature may be that no sensor hears it, so an event there would raise no alarm. To find such nodes, give `locate` an `:unreached` reading for every sensor, and then add a sensor that hears them.
 - A placement compares exact times, so even a complete one may leave several candidates when the tolerance isn't 0. None of its sensors can be spared, but a smaller set may exist.
 
 ## Size and speed
@@ -67,9 +67,10 @@ On each of the benchmark's shapes, placing sensors among twice the nodes takes u
 - It has exactly the sites that you gave. Each travel time is that of the quickest route along your links, and is none exactly when there's no route. That includes one-way links and links that take no time. Everything below is proved for those times.
 
 **Placing sensors**
-- A placement is called complete exactly when its sensors give every node a distinct signature.
-- The sensors are at permitted sites, and tell apart every pair that all the sites together could. With any one of them gone, they wouldn't.
-- They're taken from a sequence of picks in which each is the site that tells apart the most remaining pairs, or the best reference when none tells any apart (see NOTES.md). The lowest number wins a tie.
+- A placement is called complete exactly when its sensors hear every node and give each a distinct signature.
+- If any permitted site could hear an event, one of the sensors hears it, whether or not the placement is complete. proved.stet says this of routes along your own links.
+- The sensors are at permitted sites, and tell apart every pair that all the sites together could. With any one of them gone, the rest would confuse two nodes that they told apart, or miss a node that they heard.
+- They're taken from a sequence of picks in which each is the site that tells apart the most remaining pairs, or the best reference when none tells any apart (see NOTES.md). The lowest number wins a tie. Once no pairs remain, a pick is the lowest site that hears a node that's still unheard.
 - Two nodes are listed together exactly when they'd look alike with a sensor at every permitted site. Each group has two or more real nodes in ascending order, no node is listed twice, and the groups are in the order of their first nodes. The same goes for `look_alikes` and the sensors that it's given.
 
 **Locating an event**

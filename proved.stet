@@ -82,6 +82,18 @@ pub proof fn no_event_is_missed(
       }
     }
   }
+
+  if Network.new(node_count, links, sites) returns network {
+    if network.place_sensors(start) returns placement {
+      heard_means_a_route(network, links, origin, network.sites)
+      heard_means_a_route(network, links, origin, placement.sensors)
+    }
+  }
+}
+
+proof fn heard_means_a_route(network: Network, links: [Link], origin: Int, sensors: [Int]) {
+  require every s in sensors { is_quickest(links, origin, s, network.time(origin, s)) }
+  claim network.is_heard(sensors, origin) == reaches_any(links, origin, sensors)
 }
 
 // Whether a signal can get from the origin to one of these nodes, by these links.

@@ -33,6 +33,7 @@ proof fn fewer_sensors_see_less(network: Network, fewer: [Int], more: [Int], sta
   }
 
   claim if network.are_enough(fewer, start) { network.are_enough(more, start) }
+  claim if network.hear_enough(fewer) { network.hear_enough(more) }
 }
 
 proof fn enough_is_as_complete(network: Network, sensors: [Int], start: StartTime) {
@@ -94,9 +95,36 @@ proof fn all_sites_set_the_goal(network: Network, at_best: Signatures) {
   }
 }
 
+proof fn unheard_nodes_are_listed(network: Network, signatures: Signatures) {
+  require network.are_true(signatures)
+  claim network.lists_unheard(signatures.sensors, signatures.unheard_nodes())
+
+  prove every node in 0..network.node_count { range_list(0, network.node_count)[node] == node }
+}
+
+// Sensors hear enough exactly when they miss the same nodes as all the sites.
+proof fn same_nodes_are_unheard(network: Network, signatures: Signatures, unheard: [Int]) {
+  require network.are_true(signatures), network.lists_unheard(network.sites, unheard)
+  claim (signatures.unheard_nodes() == unheard) == network.hear_enough(signatures.sensors)
+
+  unheard_nodes_are_listed(network, signatures)
+  if network.hear_enough(signatures.sensors) {
+    one_list_of_unheard(network, network.sites, signatures.unheard_nodes(), unheard)
+  }
+}
+
+proof fn one_list_of_unheard(network: Network, sensors: [Int], one: [Int], other: [Int]) {
+  require network.lists_unheard(sensors, one), network.lists_unheard(sensors, other)
+  claim one == other
+
+  prove is_subset(one, other) and is_subset(other, one)
+
+  same_members_sorted(one, other, (a, b) => a < b)
+}
+
 // Whether none of the sensors can be spared, even with the help of the others.
 spec fn Network.are_all_needed(self, sensors: [Int], others: [Int], start: StartTime) -> Bool {
-  every at in 0..sensors.size { not @are_enough(others + sensors.without(at), start) }
+  every at in 0..sensors.size { not @do_whole_job(others + sensors.without(at), start) }
 }
 
 // An earlier sensor that was needed beside all the later ones is still needed beside some of them.
@@ -113,7 +141,7 @@ proof fn halves_are_needed(
   claim network.are_all_needed(kept + kept_later, others, start)
 
   prove every at in 0..kept.size {
-    not network.are_enough(others + (kept + kept_later).without(at), start)
+    not network.do_whole_job(others + (kept + kept_later).without(at), start)
   } by {
     fewer_sensors_see_less(
       network,
@@ -124,7 +152,7 @@ proof fn halves_are_needed(
   }
 
   prove every at in kept.size..kept.size + kept_later.size {
-    not network.are_enough(others + (kept + kept_later).without(at), start)
+    not network.do_whole_job(others + (kept + kept_later).without(at), start)
   } by {
     prove others + (kept + kept_later).without(at)
       == others + kept + kept_later.without(at - kept.size)

@@ -43,16 +43,27 @@ pub spec fn is_winner(sites: [Int], pick: Int, gain: fn(Int) -> Int) -> Bool {
   }
 }
 
+// Whether the pick is the lowest of the sites that hear some node that the sensors don't.
+pub spec fn Network.is_first_to_hear(self, sensors: [Int], pick: Int) -> Bool {
+  @sites.has(pick) and any node in 0..@node_count {
+    not @is_heard(sensors, node)
+      and @time(node, pick) is not none
+      and every site in @sites { @time(node, site) is none or pick <= site }
+  }
+}
+
 // Whether it's the site that tells apart the most remaining pairs, or the best reference if none
-// tells any apart.
+// tells any apart. Once no pairs remain, it's the first site that hears a node that's still
+// unheard.
 pub spec fn Network.is_best_pick(self, sensors: [Int], start: StartTime, pick: Int) -> Bool {
   opaque
-  not @are_enough(sensors, start)
-    and if every site in @sites { @pairs_gained(sensors, start, site) == 0 } {
-      is_winner(@sites, pick, site => @unheard_pairs_gained(sensors, site))
-    } else {
-      is_winner(@sites, pick, site => @pairs_gained(sensors, start, site))
-    }
+  if @are_enough(sensors, start) {
+    @is_first_to_hear(sensors, pick)
+  } else if every site in @sites { @pairs_gained(sensors, start, site) == 0 } {
+    is_winner(@sites, pick, site => @unheard_pairs_gained(sensors, site))
+  } else {
+    is_winner(@sites, pick, site => @pairs_gained(sensors, start, site))
+  }
 }
 
 pub spec fn Network.are_greedy_picks(self, picks: [Int], start: StartTime) -> Bool {
@@ -67,11 +78,12 @@ type Tuning {
   min_uses: Size = 16,
 }
 
-// Adds the best site until the nodes have `goal` distinct signatures.
+// Adds the best site until the nodes have `goal` distinct signatures, and then one more if that's
+// needed to hear all that can be heard.
 fn Network.pick_sensors(self, start: StartTime, goal: Int, tuning: Tuning) -> List<Int> {
   proved require @is_goal(start, goal)
   claim is_subset(result, @sites)
-    and @are_enough(result, start)
+    and @do_whole_job(result, start)
     and @are_greedy_picks(result, start)
   claim never panics
   claim terminates
@@ -98,7 +110,26 @@ fn Network.pick_sensors(self, start: StartTime, goal: Int, tuning: Tuning) -> Li
     signatures = after
   }
 
+  if @site_for_unheard(signatures) is some(site) { sensors.push(site) }
   sensors
+}
+
+// The lowest site that hears the nodes that no sensor does, if any site can. Those nodes look alike
+// to these sensors, and so to all the sites: one that hears the first of them hears them all.
+fn Network.site_for_unheard(self, signatures: Signatures) -> Int? {
+  proved require @are_true(signatures), @are_enough(signatures.sensors, signatures.start)
+  claim if result is some(pick) {
+    @is_first_to_hear(signatures.sensors, pick) and @hear_enough(signatures.sensors + [pick])
+  } else {
+    @hear_enough(signatures.sensors)
+  }
+
+  claim never panics
+  claim terminates
+
+  unheard = signatures.unheard()
+  node = try unheard.first()
+  @sites.first_where(site => @travel_time(node, site) is not none)
 }
 
 // A new sensor changes a site's clue only for nodes that the site hears, and that have just got a

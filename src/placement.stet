@@ -5,7 +5,7 @@ part of locating
 pub data Placement {
   // In the order in which they were picked.
   sensors: List<Int>,
-  // Whether these sensors give every node a distinct signature.
+  // Whether these sensors hear every node, and give each a distinct signature.
   is_complete: Bool,
   // The groups of nodes that would look alike even with a sensor at every permitted site.
   indistinguishable: List<List<Int>>,
@@ -27,12 +27,17 @@ pub spec fn Network.hear_enough(self, sensors: [Int]) -> Bool {
   }
 }
 
+// Whether these sensors do all that a sensor at every permitted site would.
+pub spec fn Network.do_whole_job(self, sensors: [Int], start: StartTime) -> Bool {
+  @are_enough(sensors, start) and @hear_enough(sensors)
+}
+
 pub spec fn is_subset(some_nodes: [Int], nodes: [Int]) -> Bool {
   every node in some_nodes { nodes.has(node) }
 }
 
-// Chooses sensors that tell apart all the nodes that the permitted sites can. None of them can be
-// spared, though a smaller set may exist.
+// Chooses sensors that hear and tell apart all the nodes that the permitted sites can. None of them
+// can be spared, though a smaller set may exist.
 pub fn Network.place_sensors(self, start: StartTime) -> Placement {
   claim result.is_complete
     == (@all_differ(result.sensors, start)
@@ -42,7 +47,7 @@ pub fn Network.place_sensors(self, start: StartTime) -> Placement {
   claim @hear_enough(result.sensors)
 
   // No sensor is redundant.
-  claim every at in 0..result.sensors.size { not @are_enough(result.sensors.without(at), start) }
+  claim every at in 0..result.sensors.size { not @do_whole_job(result.sensors.without(at), start) }
 
   // The sensors come from a search that always picks the best site.
   claim any picks: List<Int> {
@@ -56,25 +61,35 @@ pub fn Network.place_sensors(self, start: StartTime) -> Placement {
   at_best = @signatures(@sites, start)
   indistinguishable = at_best.groups()
   prove @lists_look_alikes(@sites, start, indistinguishable)
-  goal = at_best.distinct_count()
+  (goal, unheard) = (at_best.distinct_count(), at_best.unheard())
   proof all_sites_set_the_goal(self, at_best)
+  proof unheard_nodes_are_listed(self, at_best)
   picks = @pick_sensors(start, goal, Tuning {})
-  sensors = @without_redundant(picks, @signatures([], start), goal)
+  sensors = @without_redundant(picks, @signatures([], start), goal, unheard)
   proof enough_is_as_complete(self, sensors, start)
-  Placement { sensors, is_complete: indistinguishable.is_empty(), indistinguishable }
+  is_complete = indistinguishable.is_empty() and unheard.is_empty()
+  Placement { sensors, is_complete, indistinguishable }
 }
 
-// Drops each sensor in turn if the rest still reach the goal. `others` are the signatures from the
-// remaining sensors outside this list. Working by halves applies k sensors about k log k times in
-// all, where leaving each one out would take k².
-fn Network.without_redundant(self, sensors: [Int], others: Signatures, goal: Int) -> List<Int> {
-  proved require @is_goal(others.start, goal), @are_true(others), is_subset(sensors, @sites)
-  proved require @are_enough(others.sensors + sensors, others.start)
-  claim is_subset(result, sensors) and @are_enough(others.sensors + result, others.start)
+// Drops each sensor in turn if the rest still reach the goal, and miss only the `unheard` nodes.
+// `others` are the signatures from the remaining sensors outside this list. Working by halves
+// applies k sensors about k log k times in all, where leaving each one out would take k².
+fn Network.without_redundant(
+  self,
+  sensors: [Int],
+  others: Signatures,
+  goal: Int,
+  unheard: [Int],
+) -> List<Int> {
+  proved require @is_goal(others.start, goal), @lists_unheard(@sites, unheard)
+  proved require @are_true(others), is_subset(sensors, @sites)
+  proved require @do_whole_job(others.sensors + sensors, others.start)
+  claim is_subset(result, sensors) and @do_whole_job(others.sensors + result, others.start)
   claim @are_all_needed(result, others.sensors, others.start)
   decreases sensors.size
 
-  if others.distinct_count() == goal { return [] }
+  proof same_nodes_are_unheard(self, others, unheard)
+  if others.distinct_count() == goal and others.unheard() == unheard { return [] }
   if sensors.size <= 1 { return copy sensors }
   middle = sensors.size / 2
   (earlier, later) = (sensors[..middle], sensors[middle..])
@@ -84,14 +99,14 @@ fn Network.without_redundant(self, sensors: [Int], others: Signatures, goal: Int
     others.sensors + later + earlier,
     others.start,
   )
-  kept = @without_redundant(earlier, others.with_sensors(self, later), goal)
+  kept = @without_redundant(earlier, others.with_sensors(self, later), goal, unheard)
   proof fewer_sensors_see_less(
     self,
     others.sensors + later + kept,
     others.sensors + kept + later,
     others.start,
   )
-  kept_later = @without_redundant(later, others.with_sensors(self, kept), goal)
+  kept_later = @without_redundant(later, others.with_sensors(self, kept), goal, unheard)
   proof halves_are_needed(self, others.sensors, later, kept, kept_later, others.start)
   kept + kept_later
 }

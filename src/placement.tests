@@ -22,10 +22,10 @@ test "each separate piece gets its own pair of sensors when the start is unknown
   expect placement.is_complete and placement.sensors == [0, 2, 3, 5]
 }
 
-test "with no sites, only a network of fewer than two nodes is complete" {
+test "with no sites, only a network of no nodes is complete" {
   node_count = each(0, 1, 2)
   placement = Network.new(node_count, [], []).place_sensors(each(StartTime.all))
-  expect placement.sensors.is_empty() and placement.is_complete == (node_count < 2)
+  expect placement.sensors.is_empty() and placement.is_complete == (node_count == 0)
 }
 
 // The one-way line 0 → 1 → 2 → 3.
@@ -44,6 +44,31 @@ test "a leak at the end of a one-way line doesn't look like no leak at all" {
   placement = network.place_sensors(each(StartTime.all))
   expect placement.is_complete
   expect missed_origins(network, placement.sensors) == []
+}
+
+test "a last pick hears what the others miss, and may make one of them redundant" {
+  network = sewer(nodes(4))
+  expect plain.picks(network, :known) == [2, 3]
+  expect network.place_sensors(:known).sensors == [3]
+  expect network.place_sensors(:unknown).sensors == [1, 0, 2, 3]
+}
+
+test "a sensor is kept if no other hears one of its nodes" {
+  network = Network.new(3, even_links([(1, 2)]), nodes(3))
+  expect plain.picks(network, :unknown) == [0, 1, 2]
+  expect network.place_sensors(:unknown)
+    == Placement { sensors: [0, 1, 2], is_complete: true, indistinguishable: [] }
+}
+
+test "the lowest site hears the last piece, even if it can't tell its nodes apart" {
+  links = [Link { from: 0, to: 1, time: 10 }, Link { from: 2, to: 3, time: 0 }]
+  expect Network.new(4, links, nodes(4)).place_sensors(:known)
+    == Placement { sensors: [0, 2], is_complete: false, indistinguishable: [[2, 3]] }
+}
+
+test "a lone node still needs a sensor" {
+  expect Network.new(1, [], [0]).place_sensors(each(StartTime.all))
+    == Placement { sensors: [0], is_complete: true, indistinguishable: [] }
 }
 
 test "the sensors miss only what every site would, and nothing if they're complete" (
@@ -76,9 +101,13 @@ test "the sensors do all that the sites can, and none can be spared" (
   expect sensors.all(sensor => network.sites.has(sensor))
   expect indistinguishable == plain.look_alikes(network, network.sites, start)
   expect indistinguishable == plain.look_alikes(network, sensors, start)
-  expect is_complete == indistinguishable.is_empty()
+  unheard = plain.unheard(network, network.sites)
+  expect unheard == plain.unheard(network, sensors)
+  expect is_complete == (indistinguishable.is_empty() and unheard.is_empty())
   for at in 0..sensors.size {
-    expect plain.look_alikes(network, sensors[..at] + sensors[at + 1..], start) != indistinguishable
+    rest = sensors[..at] + sensors[at + 1..]
+    expect plain.look_alikes(network, rest, start) != indistinguishable
+      or plain.unheard(network, rest) != unheard
   }
 }
 

@@ -24,8 +24,23 @@ pub fn alike_pairs(network: Network, sensors: [Int], start: StartTime, among: [I
   pairs
 }
 
-// The greedy picks, before any are dropped.
+pub fn unheard(network: Network, sensors: [Int]) -> List<Int> {
+  nodes(network.node_count).filter(node => sensors.all(s => network.travel_time(node, s) is none))
+}
+
+// All the picks, before any are dropped.
 pub fn picks(network: Network, start: StartTime) -> List<Int> {
+  var sensors = greedy_picks(network, start)
+  for node in nodes(network.node_count) {
+    if not unheard(network, sensors).has(node) { continue }
+    hearing = network.sites.filter(site => network.travel_time(node, site) is not none)
+    if hearing.min() is some(lowest) { sensors.push(lowest) }
+  }
+
+  sensors
+}
+
+fn greedy_picks(network: Network, start: StartTime) -> List<Int> {
   all = nodes(network.node_count)
   var sensors = List<Int>()
   loop {
@@ -35,8 +50,8 @@ pub fn picks(network: Network, start: StartTime) -> List<Int> {
     if alike_pairs(network, sensors + [best], start, all) < pairs {
       sensors.push(best)
     } else {
-      unheard = all.filter(node => sensors.all(s => network.travel_time(node, s) is none))
-      sensors.push(network.sites.sorted_by(s => alike_pairs(network, [s], :known, unheard))[0])
+      missed = unheard(network, sensors)
+      sensors.push(network.sites.sorted_by(s => alike_pairs(network, [s], :known, missed))[0])
     }
   }
 }
@@ -46,7 +61,10 @@ pub fn placed_sensors(network: Network, start: StartTime) -> List<Int> {
   var sensors = copy picked
   for sensor in picked {
     rest = sensors.filter(other => other != sensor)
-    if look_alikes(network, rest, start) == look_alikes(network, sensors, start) { sensors = rest }
+    if look_alikes(network, rest, start) == look_alikes(network, sensors, start)
+        and unheard(network, rest) == unheard(network, sensors) {
+      sensors = rest
+    }
   }
 
   sensors

@@ -36,6 +36,12 @@ pub spec fn Network.is_heard(self, sensors: [Int], node: Int) -> Bool {
   any s in sensors { @time(node, s) is not none }
 }
 
+// Whether these are just the nodes that none of the sensors hears, in ascending order.
+pub spec fn Network.lists_unheard(self, sensors: [Int], nodes: [Int]) -> Bool {
+  are_ascending_nodes(nodes, @node_count)
+    and every node in 0..@node_count { nodes.has(node) == not @is_heard(sensors, node) }
+}
+
 // Whether every node has a distinct signature.
 pub spec fn Network.all_differ(self, sensors: [Int], start: StartTime) -> Bool {
   every a in 0..@node_count {
