@@ -10,7 +10,7 @@
 1. The true origin is never excluded when the readings are within the stated tolerance.
 2. A node is a candidate only if an event there could have given all the readings.
 3. A placement is called complete only if every node is heard and has a distinct signature.
-4. Nodes that no permitted sensors could tell apart are listed together, and no others are.
+4. Nodes that no permitted sensors could tell apart are listed together, and no others are. Those that no permitted site could hear are listed as unheard, and no others are.
 5. The chosen sensors are at permitted sites, and tell apart every pair that all the sites together could.
 6. If any permitted site could hear an event, one of the chosen sensors hears it.
 7. No chosen sensor is redundant: with any one gone, the rest would confuse two nodes that they told apart, or miss a node that they heard.

@@ -34,7 +34,7 @@ demo/main.stet is a longer example, which follows the suggestions for extra read
 | Call | What it gives |
 |-|-|
 | `Network.new(node_count, links, sites)` | A network. A link works both ways, unless it says `is_one_way: true`. |
-| `place_sensors(start)` | The `sensors`, whether the placement `is_complete`, and the groups of nodes that are `indistinguishable` by any permitted sensors. `start` says whether an event's start time will be `:known` or `:unknown`. |
+| `place_sensors(start)` | The `sensors`, whether the placement `is_complete`, the groups of nodes that are `indistinguishable` by any permitted sensors, and the nodes that are `unheard` at every permitted site. `start` says whether an event's start time will be `:known` or `:unknown`. |
 | `look_alikes(sensors, start)` | The groups of nodes that sensors of your own choice can't tell apart. |
 | `locate(readings, tolerance, started_at)` | The `candidates`, and the `next` site to measure. If that's none, the unread sites can't help. `started_at` is the start time, or `none` if it's unknown. If the readings are travel times, pass 0. |
 | `travel_time(origin, site)` | The quickest time, or none if there's no route. It panics unless `origin` is a node and `is_site(site)`. |
@@ -43,6 +43,7 @@ The other calls fail with a `Problem` for a node that doesn't exist, a sensor th
 
 - Nodes are numbered from 0. Times are whole numbers in one unit of your choice, such as microseconds. A link's time is a u32, and a reading may be any Int.
 - A sensor hears a node if there's a route from the node to the sensor, and it hears its own node. A placement is complete if its sensors hear every node and give each a distinct signature.
+- An event at an `unheard` node looks like no event at all, so that list says where you need a new site. Two or more such nodes are also a group in `indistinguishable`.
 - An event starts at a node. To find one partway along a pipe, split the pipe with more nodes.
 - A reading of `:unreached` says that the signal never gets there. If a sensor is broken, or may still hear it, leave its reading out.
 - No candidates means that some reading is outside the tolerance, or that the travel times are wrong. Make the tolerance cover the error in both.
@@ -71,6 +72,7 @@ On each of the benchmark's shapes, placing sensors among twice the nodes takes u
 - If any permitted site could hear an event, one of the sensors hears it, whether or not the placement is complete. proved.stet says this of routes along your own links.
 - The sensors are at permitted sites, and tell apart every pair that all the sites together could. With any one of them gone, the rest would confuse two nodes that they told apart, or miss a node that they heard.
 - They're taken from a sequence of picks in which each is the site that tells apart the most remaining pairs, or the best reference when none tells any apart (see NOTES.md). The lowest number wins a tie. Once no pairs remain, a pick is the lowest site that hears a node that's still unheard.
+- `unheard` has exactly the nodes that no permitted site could hear, in ascending order.
 - Two nodes are listed together exactly when they'd look alike with a sensor at every permitted site. Each group has two or more real nodes in ascending order, no node is listed twice, and the groups are in the order of their first nodes. The same goes for `look_alikes` and the sensors that it's given.
 
 **Locating an event**

@@ -127,4 +127,27 @@ pub proof fn placement_finds_the_origin(
       }
     }
   }
+
+  if network.place_sensors(start) returns placement {
+    exact_candidates_look_alike(network, placement.sensors, start, readings, started_at, a, b)
+  }
+}
+
+proof fn exact_candidates_look_alike(
+  network: Network,
+  sensors: [Int],
+  start: StartTime,
+  readings: [Reading],
+  started_at: Int?,
+  a: Int,
+  b: Int,
+) {
+  require start is :unknown or started_at is not none
+  claim if (every sensor in sensors {
+    any reading in readings { reading.site == sensor }
+  })
+      and network.is_candidate(readings, 0, started_at, a)
+      and network.is_candidate(readings, 0, started_at, b) {
+    network.look_alike(sensors, start, a, b)
+  }
 }

@@ -9,6 +9,8 @@ pub data Placement {
   is_complete: Bool,
   // The groups of nodes that would look alike even with a sensor at every permitted site.
   indistinguishable: List<List<Int>>,
+  // The nodes that no permitted site could hear, in ascending order.
+  unheard: List<Int>,
 }
 
 // Whether these sensors tell apart every pair of nodes that all the sites together could.
@@ -43,6 +45,7 @@ pub fn Network.place_sensors(self, start: StartTime) -> Placement {
     == (@all_differ(result.sensors, start)
       and every node in 0..@node_count { @is_heard(result.sensors, node) })
   claim @lists_look_alikes(@sites, start, result.indistinguishable)
+  claim @lists_unheard(@sites, result.unheard)
   claim is_subset(result.sensors, @sites) and @are_enough(result.sensors, start)
   claim @hear_enough(result.sensors)
 
@@ -68,7 +71,7 @@ pub fn Network.place_sensors(self, start: StartTime) -> Placement {
   sensors = @without_redundant(picks, @signatures([], start), goal, unheard)
   proof enough_is_as_complete(self, sensors, start)
   is_complete = indistinguishable.is_empty() and unheard.is_empty()
-  Placement { sensors, is_complete, indistinguishable }
+  Placement { sensors, is_complete, indistinguishable, unheard }
 }
 
 // Drops each sensor in turn if the rest still reach the goal, and miss only the `unheard` nodes.

@@ -4,15 +4,26 @@ import ./samples { Scale, even_links, large_sample, line, nodes, sample }
 test "a line needs one end with a known start, and both without" {
   network = line(6, nodes(6))
   expect network.place_sensors(:known)
-    == Placement { sensors: [0], is_complete: true, indistinguishable: [] }
+    == Placement { sensors: [0], is_complete: true, indistinguishable: [], unheard: [] }
   expect network.place_sensors(:unknown)
-    == Placement { sensors: [0, 5], is_complete: true, indistinguishable: [] }
+    == Placement { sensors: [0, 5], is_complete: true, indistinguishable: [], unheard: [] }
+}
+
+test "the README's four nodes need a sensor at each end" {
+  links = [
+    Link { from: 0, to: 1, time: 100 },
+    Link { from: 1, to: 2, time: 50 },
+    Link { from: 2, to: 3, time: 200 },
+  ]
+
+  expect Network.new(4, links, [0, 2, 3]).place_sensors(:unknown)
+    == Placement { sensors: [0, 3], is_complete: true, indistinguishable: [], unheard: [] }
 }
 
 test "equal branches with no site are listed together" {
   star = Network.new(5, even_links([(0, 1), (0, 2), (0, 3), (0, 4)]), [0, 1])
   expect star.place_sensors(:known)
-    == Placement { sensors: [1], is_complete: false, indistinguishable: [[2, 3, 4]] }
+    == Placement { sensors: [1], is_complete: false, indistinguishable: [[2, 3, 4]], unheard: [] }
   expect star.place_sensors(:unknown).indistinguishable == [[0, 2, 3, 4]]
 }
 
@@ -26,6 +37,7 @@ test "with no sites, only a network of no nodes is complete" {
   node_count = each(0, 1, 2)
   placement = Network.new(node_count, [], []).place_sensors(each(StartTime.all))
   expect placement.sensors.is_empty() and placement.is_complete == (node_count == 0)
+  expect placement.unheard == nodes(node_count)
 }
 
 // The one-way line 0 → 1 → 2 → 3.
@@ -49,26 +61,35 @@ test "a leak at the end of a one-way line doesn't look like no leak at all" {
 test "a last pick hears what the others miss, and may make one of them redundant" {
   network = sewer(nodes(4))
   expect plain.picks(network, :known) == [2, 3]
-  expect network.place_sensors(:known).sensors == [3]
-  expect network.place_sensors(:unknown).sensors == [1, 0, 2, 3]
+  expect network.place_sensors(:known)
+    == Placement { sensors: [3], is_complete: true, indistinguishable: [], unheard: [] }
+  expect network.place_sensors(:unknown)
+    == Placement { sensors: [1, 0, 2, 3], is_complete: true, indistinguishable: [], unheard: [] }
+}
+
+test "the nodes below the last site are listed as unheard" {
+  expect sewer([0, 1, 2]).place_sensors(:known)
+    == Placement { sensors: [2], is_complete: false, indistinguishable: [], unheard: [3] }
+  expect sewer([0, 1]).place_sensors(:known)
+    == Placement { sensors: [1], is_complete: false, indistinguishable: [[2, 3]], unheard: [2, 3] }
 }
 
 test "a sensor is kept if no other hears one of its nodes" {
   network = Network.new(3, even_links([(1, 2)]), nodes(3))
   expect plain.picks(network, :unknown) == [0, 1, 2]
   expect network.place_sensors(:unknown)
-    == Placement { sensors: [0, 1, 2], is_complete: true, indistinguishable: [] }
+    == Placement { sensors: [0, 1, 2], is_complete: true, indistinguishable: [], unheard: [] }
 }
 
 test "the lowest site hears the last piece, even if it can't tell its nodes apart" {
   links = [Link { from: 0, to: 1, time: 10 }, Link { from: 2, to: 3, time: 0 }]
   expect Network.new(4, links, nodes(4)).place_sensors(:known)
-    == Placement { sensors: [0, 2], is_complete: false, indistinguishable: [[2, 3]] }
+    == Placement { sensors: [0, 2], is_complete: false, indistinguishable: [[2, 3]], unheard: [] }
 }
 
 test "a lone node still needs a sensor" {
   expect Network.new(1, [], [0]).place_sensors(each(StartTime.all))
-    == Placement { sensors: [0], is_complete: true, indistinguishable: [] }
+    == Placement { sensors: [0], is_complete: true, indistinguishable: [], unheard: [] }
 }
 
 test "the sensors miss only what every site would, and nothing if they're complete" (
@@ -80,6 +101,7 @@ test "the sensors miss only what every site would, and nothing if they're comple
   placement = network.place_sensors(start)
   missed = missed_origins(network, placement.sensors)
   expect missed == missed_origins(network, network.sites)
+  expect missed == placement.unheard
   if placement.is_complete { expect missed == [] }
 }
 
@@ -97,11 +119,11 @@ test "the sensors do all that the sites can, and none can be spared" (
   start: StartTime,
 ) {
   network = scale.sample(seed).network()
-  Placement { sensors, is_complete, indistinguishable } = network.place_sensors(start)
+  Placement { sensors, is_complete, indistinguishable, unheard } = network.place_sensors(start)
   expect sensors.all(sensor => network.sites.has(sensor))
   expect indistinguishable == plain.look_alikes(network, network.sites, start)
   expect indistinguishable == plain.look_alikes(network, sensors, start)
-  unheard = plain.unheard(network, network.sites)
+  expect unheard == plain.unheard(network, network.sites)
   expect unheard == plain.unheard(network, sensors)
   expect is_complete == (indistinguishable.is_empty() and unheard.is_empty())
   for at in 0..sensors.size {
