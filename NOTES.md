@@ -1,11 +1,5 @@
 # Notes
 
-## Open questions
-- **Should a placement allow for the tolerance?** The spec brings in the tolerance only with the readings, so a placement compares exact times. A complete placement always gives one candidate for exact readings, but may give several for inexact ones.
-- **What makes an extra place the best?** The spec doesn't say. Here it's the permitted site without a reading that is sure to tell apart the most pairs of candidates, whatever it reads within the tolerance.
-- **Should `next` look further than one new reading?** With an unknown start, a first reading is suggested even if no second one could make use of it. And a site is never suggested twice, though a second reading with a different error could help. The alternatives are to suggest nothing in the first case, and a repeat in the second.
-- **Which site comes first when the start is unknown?** One arrival time alone tells no nodes apart, so the spec's rule would stop with no sensors. Whenever no single site helps, we pick the one that would best tell apart the nodes that no sensor hears yet if the start were known, and carry on.
-
 ## Rules that must always hold
 1. The true origin is never excluded when the readings are within the stated tolerance.
 2. A node is a candidate only if an event there could have given all the readings.
@@ -20,9 +14,13 @@
 - A signal takes the quickest route, and only its first arrival counts.
 - A link may take no time, repeat another or lead back to its own node.
 - The order of links, sites and readings never matters, and a site that's listed twice counts once.
+- A placement compares exact times, and takes no account of the tolerance.
+- When no single site tells any more nodes apart, as at the first pick with an unknown start, a reference sensor is picked. It's at the site that would best tell apart the nodes that no sensor hears yet if the start were known.
+- The best extra place is the unread permitted site that is sure to tell apart the most pairs of candidates, whatever it reads within the tolerance.
+- A suggestion looks only one reading ahead, and never names a site that has a reading. With an unknown start, a first reading is suggested even if no second one could make use of it.
 - Among sites that are sure to tell apart equally many pairs, the one where the candidates' readings differ most is suggested.
 - Between equally good sites, the one with the lowest number wins.
 - Once no more pairs can be told apart, if a node that a permitted site could hear is still unheard, the lowest-numbered site that hears it is picked too.
 - Redundant sensors are then dropped in the order in which they were picked.
 - A site may have several readings, and a candidate has to fit them all.
-- An event starts at a time that's an Int. When sites are compared, an arrival that would be past the end of that range counts like any other.
+- An event starts at a time that's an Int, so one that began before the lowest Int isn't considered. When sites are compared, an arrival that would be past the end of that range counts like any other.
