@@ -47,7 +47,35 @@ The other calls fail with a `Problem` for a node that doesn't exist, a sensor th
 - An event starts at a node. To find one partway along a pipe, split the pipe with more nodes.
 - A reading of `:unreached` says that the signal never gets there. If a sensor is broken, or may still hear it, leave its reading out.
 - No candidates means that some reading is outside the tolerance, or that the travel times are wrong. Make the tolerance cover the error in both.
-- A placement compares exact times, so even a complete one may leave several candidates when the tolerance isn't 0. None of its sensors can be spared, but a smaller set may exist.
+- None of a placement's sensors can be spared, but a smaller set may exist.
+
+## Check a placement against your tolerance
+
+A placement compares exact times, so "complete" can mislead. With a known start and a fine unit of time, one sensor can be complete, just because no two nodes have quite the same time to it. In a trial on 400 nodes timed in microseconds, one such sensor pinned down only 77 origins at a tolerance of 10 ms.
+
+To check your sensors, take each node in turn as the origin. Give `locate` its exact travel times as readings, with **twice** your tolerance, since a real reading may be off by the tolerance and a candidate may be that far from it again. If the origin is the only candidate, it will be for any readings within your tolerance.
+
+```stet
+import local/locating { Network, Reading, StartTime }
+
+fn is_pinned_down(
+  network: Network,
+  sensors: [Int],
+  start: StartTime,
+  tolerance: Int,
+  origin: Int,
+) -> Bool {
+  exact = sensors.map(site => {
+    time = network.travel_time(origin, site) else return Reading { site, arrival: :unreached }
+    Reading { site, arrival: :at(time) }
+  })
+
+  started_at: Int? = if start is :known { 0 } else { none }
+  network.locate(exact, 2 * tolerance, started_at).candidates == [origin]
+}
+```
+
+If an origin fails, add a sensor, such as at the `next` site that the same call suggests, and check again. If it fails even with `network.sites` as the sensors, you need a new site or a smaller tolerance.
 
 ## Size and speed
 
@@ -78,6 +106,7 @@ On each of the benchmark's shapes, placing sensors among twice the nodes takes u
 **Locating an event**
 - The true origin is never excluded when the readings are within the tolerance, and each candidate could have given all the readings. proved.stet says this of your own links, from `Network.new` through to `locate`. The candidates are in ascending order, with no repeats.
 - Exact readings from all of a placement's sensors leave two candidates only if it listed them together, so a complete one leaves no more than one. If it was made for a known start, you have to pass the start.
+- Any candidate that readings within the tolerance could leave is also left by the origin's exact travel times to the same sensors, at twice the tolerance. That's what the check above relies on.
 - A suggested site is a permitted one that has no reading yet. Its `pairs_told_apart` is exact, and no site is sure to tell apart more.
 - If no site is suggested, no readings from the unread sites could keep some candidates and rule out others.
 
@@ -94,6 +123,7 @@ On each of the benchmark's shapes, placing sensors among twice the nodes takes u
 - Which site is suggested among those that are sure to tell apart equally many pairs, and that none is when each unread site would read the same for all the candidates.
 - Which redundant sensors are dropped when there's a choice, and the order of those that are kept.
 - That the order of links, sites and readings changes neither of those.
+- The function `is_pinned_down` above, and that an origin fails it only if some readings really would leave another candidate.
 - Which `Problem` a call fails with.
 - How long `place_sensors` takes. test/speed.sh limits that on eight shapes of network, with 4,000 nodes.
 

@@ -151,3 +151,36 @@ proof fn exact_candidates_look_alike(
     network.look_alike(sensors, start, a, b)
   }
 }
+
+// README.md's way to check sensors against a tolerance. Whatever is a candidate after readings
+// within the tolerance is also one after the origin's `exact` travel times, at twice the tolerance.
+pub proof fn twice_the_tolerance_finds_every_rival(
+  network: Network,
+  exact: [Reading],
+  readings: [Reading],
+  tolerance: Int,
+  started_at: Int?,
+  origin: Int,
+  began: Int,
+  rival: Int,
+) {
+  require 0 <= tolerance <= Int.max_value() / 2, may_be(began, started_at)
+  require network.explains(exact, 0, origin, 0),
+    network.explains(readings, tolerance, origin, began)
+  require every one in exact {
+    any reading in readings { reading.site == one.site }
+  }
+
+  claim if network.locate(readings, tolerance, started_at) returns location {
+    if network.locate(exact, 2 * tolerance, started_at.map(_ => 0)) returns check {
+      if location.candidates.has(rival) { check.candidates.has(rival) }
+    }
+  }
+
+  // No route takes more than 2^62, so a rival's start needn't be further than that from 0.
+  prove every start: Int {
+    if network.explains(readings, tolerance, rival, start) {
+      network.explains(exact, 2 * tolerance, rival, max(-(1 << 62), min(start - began, 1 << 62)))
+    }
+  }
+}

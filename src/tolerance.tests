@@ -1,0 +1,65 @@
+// README.md's way to check a placement against a tolerance.
+import ../locating { Network, Reading, StartTime }
+import ./samples { heard, line, nodes, sample }
+
+// This is the README's function, word for word.
+fn is_pinned_down(
+  network: Network,
+  sensors: [Int],
+  start: StartTime,
+  tolerance: Int,
+  origin: Int,
+) -> Bool {
+  exact = sensors.map(site => {
+    time = network.travel_time(origin, site) else return Reading { site, arrival: :unreached }
+    Reading { site, arrival: :at(time) }
+  })
+
+  started_at: Int? = if start is :known { 0 } else { none }
+  network.locate(exact, 2 * tolerance, started_at).candidates == [origin]
+}
+
+test "a complete placement may not pin down an origin, though its exact reading does" {
+  network = line(3, nodes(3))
+  placement = network.place_sensors(:known)
+  expect placement.is_complete and placement.sensors == [0]
+  expect network.locate(heard([(0, 10)]), 5, 0).candidates == [1]
+  expect network.locate(heard([(0, 15)]), 5, 0).candidates == [1, 2]
+  expect not is_pinned_down(network, [0], :known, 5, 1)
+  expect is_pinned_down(network, [0], :known, 4, 1)
+}
+
+// Each set of readings that an event at this origin and time 0 could give.
+fn all_readings(
+  network: Network,
+  sensors: [Int],
+  tolerance: Int,
+  origin: Int,
+) -> List<List<Reading>> {
+  site = sensors.first() else return [[]]
+  var here: List<Reading> = [Reading { site, arrival: :unreached }]
+  if network.travel_time(origin, site) is some(time) {
+    here = heard(nodes(2 * tolerance + 1).map(step => (site, time - tolerance + step)))
+  }
+
+  all_readings(network, sensors[1..], tolerance, origin)
+    .flat_map(rest => here.map(reading => rest + [reading]))
+}
+
+type SmallTolerance = Int where 0 <= it <= 2
+
+test "an origin passes the check exactly when no readings could leave another candidate" (
+  seed: u64,
+  start: StartTime,
+  tolerance: SmallTolerance,
+) {
+  network = sample(seed).network()
+  placed = network.place_sensors(start).sensors
+  sensors = placed.first_items(3)
+  started_at: Int? = if start is :known { 0 } else { none }
+  for origin in 0..network.node_count {
+    expect is_pinned_down(network, sensors, start, tolerance, origin)
+      == all_readings(network, sensors, tolerance, origin)
+        .all(readings => network.locate(readings, tolerance, started_at).candidates == [origin])
+  }
+}
