@@ -85,7 +85,7 @@ A network keeps 8 bytes for each pair of a node and a site, so 10,000 of each ta
 |-|-|-|-|
 | A grid of 10,000 nodes | 1.8 s | 3.8 s, for 140 sensors | 1.6 s |
 | A tree of 10,000 nodes | 0.9 s | 15 s, for 5,030 sensors | 0.9 s |
-| A one-way tree of 10,000 nodes | 0.1 s | 19 s, for 7,490 sensors | 0.04 s |
+| A one-way tree of 10,000 nodes | 0.1 s | 19 s, for 7,491 sensors | 0.04 s |
 | A star of 10,000 nodes | 0.9 s | 26 s, for 9,999 sensors | 0.6 s |
 
 On each of the benchmark's shapes, placing sensors among twice the nodes takes up to about five times as long.
@@ -125,6 +125,6 @@ On each of the benchmark's shapes, placing sensors among twice the nodes takes u
 - That the order of links, sites and readings changes neither of those.
 - The function `is_pinned_down` above, and that an origin fails it only if some readings really would leave another candidate.
 - Which `Problem` a call fails with.
-- How long `place_sensors` takes. test/speed.sh limits that on eight shapes of network, with 4,000 nodes.
+- How long `place_sensors` takes. test/speed.sh limits that on nine shapes of network, with 4,000 nodes.
 
 The tests also compare the answers with slow and plain versions. They use generated networks of up to 30 nodes, with links of any time, a few of 80 sites, and readings and tolerances at the ends of their range.

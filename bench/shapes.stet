@@ -10,6 +10,8 @@ pub type Shape =
   | two_trees
   // The flow is from node 0 outward, so each sensor hears only a few nodes.
   | one_way_tree
+  // The flow is toward node 0, which is the only site that hears an event there.
+  | sewer
   // Half of the nodes are a tree, and each of the others drains into it.
   | tree_with_inlets
   | grid_with_star
@@ -25,6 +27,9 @@ pub fn Shape.network(self, node_count: Size) -> Network {
     :tree => tree(edit rng, 0, node_count)
     :two_trees => tree(edit rng, 0, half) + tree(edit rng, half, node_count)
     :one_way_tree => tree(edit rng, 0, node_count).map(link => Link { ..link, is_one_way: true })
+    :sewer => tree(edit rng, 0, node_count).map(link => {
+      Link { ..link, from: link.to, to: link.from, is_one_way: true }
+    })
     :tree_with_inlets => tree(edit rng, 0, half) + inlets(edit rng, half, node_count)
     :grid_with_star => grid(edit rng, half) + spokes(half, node_count)
     :star => spokes(1, node_count)
