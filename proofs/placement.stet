@@ -98,8 +98,6 @@ proof fn all_sites_set_the_goal(network: Network, at_best: Signatures) {
 proof fn unheard_nodes_are_listed(network: Network, signatures: Signatures) {
   require network.are_true(signatures)
   claim network.lists_unheard(signatures.sensors, signatures.unheard_nodes())
-
-  prove every node in 0..network.node_count { range_list(0, network.node_count)[node] == node }
 }
 
 // Sensors hear enough exactly when they miss the same nodes as all the sites.
@@ -118,8 +116,6 @@ proof fn one_list_of_unheard(network: Network, sensors: [Int], one: [Int], other
   claim one == other
 
   prove is_subset(one, other) and is_subset(other, one)
-
-  same_members_sorted(one, other, (a, b) => a < b)
 }
 
 // Whether none of the sensors can be spared, even with the help of the others.

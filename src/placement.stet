@@ -70,6 +70,9 @@ pub fn Network.place_sensors(self, start: StartTime) -> Placement {
   picks = @pick_sensors(start, goal, Tuning {})
   sensors = @without_redundant(picks, @signatures([], start), goal, unheard)
   proof enough_is_as_complete(self, sensors, start)
+
+  // If the list isn't empty, its first node shows that the sensors miss one.
+  prove if not unheard.is_empty() { not @is_heard(sensors, unheard[0]) }
   is_complete = indistinguishable.is_empty() and unheard.is_empty()
   Placement { sensors, is_complete, indistinguishable, unheard }
 }
