@@ -8,7 +8,7 @@ pub module
 import parallel
 
 part src/network, src/routes, src/signatures, src/placement, src/picks, src/gains
-part src/origins, src/next_site
+part src/places, src/origins, src/next_site
 part proofs/routes
 part proofs/signatures
 part proofs/pairs

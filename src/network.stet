@@ -35,12 +35,15 @@ type TableEntry = Int where no_route <= it <= 1 << 62
 
 pub type Network {
   pub readonly node_count: Size,
+  // In the order in which they were given, since that's how a link is known.
+  pub readonly links: List<Link>,
   // The nodes where a sensor is permitted, in ascending order.
   pub readonly sites: List<Int>,
   // Indexed by site and then by origin. A node that isn't a site has an empty row.
   times: List<List<TableEntry>>,
 }
   claim @times.size == @node_count <= max_count
+  claim every link in @links { link.is_within(@node_count) }
   claim are_ascending_nodes(@sites, @node_count)
   claim every node, row in @times { (row.size == @node_count) == @sites.has(node) }
 
@@ -73,12 +76,18 @@ pub fn Network.new(node_count: Size, links: [Link], sites: [Int]) -> Network fai
     if permitted.has(node) { times_to(node, incoming, given_links) } else { List<TableEntry>() }
   })
 
-  Network { node_count, sites: all_nodes(node_count).filter(node => permitted.has(node)), times }
+  Network {
+    node_count,
+    links,
+    sites: all_nodes(node_count).filter(node => permitted.has(node)),
+    times,
+  }
 }
 
-// Whether the network has just these nodes and sites, and the quickest times by these links.
+// Whether the network has just these nodes, links and sites, and the quickest times by them.
 pub spec fn Network.is_built_from(self, node_count: Int, links: [Link], sites: [Int]) -> Bool {
   @node_count == node_count
+    and @links == links
     and (every node: Int { @sites.has(node) == sites.has(node) })
     and every site in sites {
       every origin in 0..node_count { is_quickest(links, origin, site, @time(origin, site)) }

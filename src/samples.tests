@@ -80,6 +80,32 @@ pub fn Scale.sample(self, seed: u64) -> Sample {
 
 pub fn Sample.network(self) -> Network { Network.new(@node_count, @links, @sites) }
 
+// The same network with a new node at each of these positions, which are each a link and a position
+// on it. The new nodes are numbered after the others, in the order in which they're given.
+pub fn Sample.split_at(self, cuts: [(Int, Int)]) -> Sample {
+  var links = List<Link>()
+  for index, link in @links {
+    var from = link.from, passed = 0
+    for at in nodes(cuts.size).filter(at => cuts[at].0 == index).sorted_by(at => cuts[at].1) {
+      (to, position) = (@node_count + at, cuts[at].1)
+      links.push(Link { ..link, from, to, time: u32(position - passed) })
+      (from, passed) = (to, position)
+    }
+
+    links.push(Link { ..link, from, time: u32(link.time - passed) })
+  }
+
+  Sample { ..self, node_count: @node_count + cuts.size, links }
+}
+
+// A link and a position on it, often one next to an end. It's none if no link has any positions.
+pub fn Sample.some_position(self, seed: u64) -> (Int, Int)? {
+  var rng = random.new(seed)
+  link = try rng.choice(nodes(@links.size).filter(link => @links[link].time > 1))
+  last = Int(@links[link].time) - 1
+  (link, [1, last, 1 + rng.below(last), 1 + rng.below(last)][rng.below(4)])
+}
+
 pub fn heard(arrivals: [(Int, Int)]) -> List<Reading> {
   arrivals.map(((site, time)) => Reading { site, arrival: :at(time) })
 }
