@@ -1,6 +1,6 @@
 // Rules about several calls together, in terms of the links and sites that the user supplied.
 import ./locating {
-  Link, Network, Reading, Route, StartTime, TravelTime, is_quickest, is_route, may_be,
+  Link, Network, Place, Reading, Route, StartTime, TravelTime, is_quickest, is_route, may_be,
 }
 
 // Whether an event at this origin and start time could have given the reading, by these links.
@@ -43,7 +43,7 @@ pub proof fn candidates_fit_the_links(
   if Network.new(node_count, links, sites) returns network {
     if network.locate(readings, tolerance, started_at) returns _ {
       prove every start: Int {
-        network.explains(readings, tolerance, origin, start)
+        network.explains(readings, tolerance, :node(origin), start)
           == every reading in readings { could_give(links, origin, start, reading, tolerance) }
       }
     }
@@ -57,8 +57,8 @@ pub proof fn sure_pair_is_told_apart(
   extra: Reading,
   tolerance: Int,
   started_at: Int?,
-  a: Int,
-  b: Int,
+  a: Place,
+  b: Place,
 ) {
   require not network.may_read_alike(readings, tolerance, started_at, extra.site, a, b)
   claim not (network.is_candidate(readings + [extra], tolerance, started_at, a)
@@ -146,8 +146,8 @@ proof fn exact_candidates_look_alike(
   claim if (every sensor in sensors {
     any reading in readings { reading.site == sensor }
   })
-      and network.is_candidate(readings, 0, started_at, a)
-      and network.is_candidate(readings, 0, started_at, b) {
+      and network.is_candidate(readings, 0, started_at, :node(a))
+      and network.is_candidate(readings, 0, started_at, :node(b)) {
     network.look_alike(sensors, start, a, b)
   }
 }
@@ -165,8 +165,8 @@ pub proof fn twice_the_tolerance_finds_every_rival(
   rival: Int,
 ) {
   require 0 <= tolerance <= Int.max_value() / 2, may_be(began, started_at)
-  require network.explains(exact, 0, origin, 0),
-    network.explains(readings, tolerance, origin, began)
+  require network.explains(exact, 0, :node(origin), 0),
+    network.explains(readings, tolerance, :node(origin), began)
   require every one in exact {
     any reading in readings { reading.site == one.site }
   }
@@ -179,8 +179,13 @@ pub proof fn twice_the_tolerance_finds_every_rival(
 
   // No route takes more than 2^62, so a rival's start needn't be further than that from 0.
   prove every start: Int {
-    if network.explains(readings, tolerance, rival, start) {
-      network.explains(exact, 2 * tolerance, rival, max(-(1 << 62), min(start - began, 1 << 62)))
+    if network.explains(readings, tolerance, :node(rival), start) {
+      network.explains(
+        exact,
+        2 * tolerance,
+        :node(rival),
+        max(-(1 << 62), min(start - began, 1 << 62)),
+      )
     }
   }
 }

@@ -3,7 +3,8 @@
 
 part of locating
 
-// Whether each candidate has exactly the starts that explain the readings.
+// Whether each candidate is a place in the network, and has exactly the starts that explain the
+// readings.
 spec fn Network.have_their_starts(
   self,
   readings: [Reading],
@@ -12,14 +13,14 @@ spec fn Network.have_their_starts(
   candidates: [Candidate],
 ) -> Bool {
   every candidate in candidates {
-    every start: Int {
+    @is_place(candidate.origin) and every start: Int {
       (candidate.starts.earliest <= start <= candidate.starts.latest)
         == (may_be(start, started_at) and @explains(readings, tolerance, candidate.origin, start))
     }
   }
 }
 
-spec fn origins_of(candidates: [Candidate]) -> List<Int> {
+spec fn origins_of(candidates: [Candidate]) -> List<Place> {
   candidates.map(candidate => candidate.origin)
 }
 
@@ -30,11 +31,11 @@ spec fn Network.first_reading(
   tolerance: Tolerance,
   candidate: Candidate,
 ) -> i128? {
-  i128(candidate.starts.earliest + (try @time(candidate.origin, site)) - tolerance)
+  i128(candidate.starts.earliest + (try @time_from(candidate.origin, site)) - tolerance)
 }
 
 spec fn Network.last_reading(self, site: Int, tolerance: Tolerance, candidate: Candidate) -> i128? {
-  i128(candidate.starts.latest + (try @time(candidate.origin, site)) + tolerance)
+  i128(candidate.starts.latest + (try @time_from(candidate.origin, site)) + tolerance)
 }
 
 spec fn Network.have_no_overlap(
@@ -44,11 +45,11 @@ spec fn Network.have_no_overlap(
   a: Candidate,
   b: Candidate,
 ) -> Bool {
-  if @time(a.origin, site) is some(from_a) and @time(b.origin, site) is some(from_b) {
+  if @time_from(a.origin, site) is some(from_a) and @time_from(b.origin, site) is some(from_b) {
     a.starts.latest + from_a + tolerance < b.starts.earliest + from_b - tolerance
       or b.starts.latest + from_b + tolerance < a.starts.earliest + from_a - tolerance
   } else {
-    @time(a.origin, site) != @time(b.origin, site)
+    @time_from(a.origin, site) != @time_from(b.origin, site)
   }
 }
 
@@ -149,7 +150,8 @@ proof fn no_overlap_tells_apart(
   claim network.have_no_overlap(site, tolerance, a, b)
     == not network.may_read_alike(readings, tolerance, started_at, site, a.origin, b.origin)
 
-  if network.time(a.origin, site) is some(from_a) and network.time(b.origin, site) is some(from_b) {
+  if network.time_from(a.origin, site) is some(from_a)
+      and network.time_from(b.origin, site) is some(from_b) {
     // These are the starts whose arrivals are closest.
     start_a = max(a.starts.earliest, min(a.starts.latest, b.starts.earliest + from_b - from_a))
     start_b = max(b.starts.earliest, min(b.starts.latest, start_a + from_a - from_b))

@@ -16,10 +16,10 @@ pub spec fn Network.may_read_alike(
   tolerance: Int,
   started_at: Int?,
   site: Int,
-  a: Int,
-  b: Int,
+  a: Place,
+  b: Place,
 ) -> Bool {
-  if @time(a, site) is some(from_a) and @time(b, site) is some(from_b) {
+  if @time_from(a, site) is some(from_a) and @time_from(b, site) is some(from_b) {
     any start_a: Int {
       any start_b: Int {
         may_be(start_a, started_at)
@@ -30,7 +30,7 @@ pub spec fn Network.may_read_alike(
       }
     }
   } else {
-    @time(a, site) is none and @time(b, site) is none
+    @time_from(a, site) is none and @time_from(b, site) is none
   }
 }
 
@@ -40,7 +40,7 @@ pub spec fn Network.pairs_told_apart(
   readings: [Reading],
   tolerance: Int,
   started_at: Int?,
-  candidates: [Int],
+  candidates: [Place],
   site: Int,
 ) -> Int {
   opaque
@@ -53,7 +53,7 @@ pub spec fn Network.cannot_narrow(
   readings: [Reading],
   tolerance: Int,
   started_at: Int?,
-  candidates: [Int],
+  candidates: [Place],
 ) -> Bool {
   opaque
   every more: List<Reading> {
@@ -75,7 +75,7 @@ pub spec fn Network.is_best_next(
   readings: [Reading],
   tolerance: Int,
   started_at: Int?,
-  candidates: [Int],
+  candidates: [Place],
   next: NextSite?,
 ) -> Bool {
   most = next?.pairs_told_apart else 0
@@ -106,15 +106,14 @@ fn Network.next_site(
   started_at: Int?,
   candidates: [Candidate],
 ) -> NextSite? {
-  proved require are_ascending_nodes(origins_of(candidates), @node_count)
+  proved require candidates.size <= max_count
   proved require @have_their_starts(readings, tolerance, started_at, candidates)
   claim @is_best_next(readings, tolerance, started_at, origins_of(candidates), result)
   claim never panics
   claim terminates
 
-  proof few_nodes_ascend(origins_of(candidates), @node_count)
   prove every at, candidate in candidates {
-    origins_of(candidates)[at] == candidate.origin and 0 <= candidate.origin < @node_count
+    origins_of(candidates)[at] == candidate.origin and @is_place(candidate.origin)
   }
 
   read_sites = Set.of(readings.map(reading => reading.site))
@@ -160,7 +159,7 @@ fn find_best(scores: [Score]) -> Int? {
 fn Network.score(self, site: Int, candidates: [Candidate], tolerance: Tolerance) -> Score {
   proved require @sites.has(site),
     candidates.size <= max_count,
-    every candidate in candidates { 0 <= candidate.origin < @node_count }
+    every candidate in candidates { @is_place(candidate.origin) }
   claim @is_score(site, candidates, tolerance, result)
   claim never panics
   claim terminates
@@ -174,7 +173,7 @@ fn Network.score(self, site: Int, candidates: [Candidate], tolerance: Tolerance)
       and are_near_the_clock(earliest)
       and are_near_the_clock(latest)
 
-    travel = @travel_time(candidate.origin, site) else continue
+    travel = @travel_time_from(candidate.origin, site) else continue
     earliest.push(i128(candidate.starts.earliest) + travel - tolerance)
     latest.push(i128(candidate.starts.latest) + travel + tolerance)
   }

@@ -21,11 +21,11 @@ pub spec fn Network.explains(
   self,
   readings: [Reading],
   tolerance: Int,
-  origin: Int,
+  origin: Place,
   start: Int,
 ) -> Bool {
   every reading in readings {
-    if @time(origin, reading.site) is some(travel) {
+    if @time_from(origin, reading.site) is some(travel) {
       reading.arrival is :at(time) and -tolerance <= time - (start + travel) <= tolerance
     } else {
       reading.arrival is :unreached
@@ -42,7 +42,9 @@ pub fn Network.locate(self, readings: [Reading], tolerance: Int, started_at: Int
   // The true origin is never excluded.
   claim every origin in 0..@node_count {
     every start: Int {
-      if succeeds and may_be(start, started_at) and @explains(readings, tolerance, origin, start) {
+      if succeeds
+          and may_be(start, started_at)
+          and @explains(readings, tolerance, :node(origin), start) {
         result.candidates.has(origin)
       }
     }
@@ -52,44 +54,76 @@ pub fn Network.locate(self, readings: [Reading], tolerance: Int, started_at: Int
   claim if succeeds {
     every origin in result.candidates {
       0 <= origin < @node_count and any start: Int {
-        may_be(start, started_at) and @explains(readings, tolerance, origin, start)
+        may_be(start, started_at) and @explains(readings, tolerance, :node(origin), start)
       }
     }
   }
 
   claim if succeeds { are_ascending_nodes(result.candidates, @node_count) }
   claim if succeeds {
-    @is_best_next(readings, tolerance, started_at, result.candidates, result.next)
+    @is_best_next(readings, tolerance, started_at, node_places(result.candidates), result.next)
   }
 
   claim never panics
   claim terminates
 
+  @check_readings(readings, tolerance)
+  (nodes, candidates) = @candidate_nodes(readings, tolerance, started_at)
+  proof few_nodes_ascend(nodes, @node_count)
+  Location { candidates: nodes, next: @next_site(readings, tolerance, started_at, candidates) }
+}
+
+fn Network.check_readings(self, readings: [Reading], tolerance: Int) fails Problem {
   if tolerance < 0 { fail :negative_tolerance }
   for reading in readings {
     if not @is_site(reading.site) { fail :not_a_site(reading.site) }
   }
+}
 
-  var candidates = List<Candidate>()
-  for origin in 0..@node_count {
-    invariant are_ascending_nodes(origins_of(candidates), origin)
-    invariant every node in 0..origin {
-      if @is_candidate(readings, tolerance, started_at, node) { origins_of(candidates).has(node) }
+// The nodes that fit the readings, and the same nodes with their possible starts.
+fn Network.candidate_nodes(
+  self,
+  readings: [Reading],
+  tolerance: Tolerance,
+  started_at: Int?,
+) -> (List<Int>, List<Candidate>) {
+  proved require every reading in readings { @sites.has(reading.site) }
+  claim @lists_candidate_nodes(readings, tolerance, started_at, result.0)
+  claim origins_of(result.1) == node_places(result.0)
+  claim @have_their_starts(readings, tolerance, started_at, result.1)
+  claim never panics
+  claim terminates
+
+  var nodes = List<Int>(), candidates = List<Candidate>()
+  for node in 0..@node_count {
+    invariant are_ascending_nodes(nodes, node) and origins_of(candidates) == node_places(nodes)
+    invariant every each in 0..node {
+      nodes.has(each) == @is_candidate(readings, tolerance, started_at, :node(each))
     }
 
-    starts = @possible_starts(readings, tolerance, origin, started_at) else continue
-    candidates.push(Candidate { origin, starts })
+    starts = @possible_starts(readings, tolerance, :node(node), started_at) else continue
+
+    // The earliest possible start is one that explains the readings.
+    prove may_be(starts.earliest, started_at)
+      and @explains(readings, tolerance, :node(node), starts.earliest)
+
+    nodes.push(node)
+    candidates.push(Candidate { origin: :node(node), starts })
   }
 
-  // A candidate's earliest possible start is one that explains the readings.
-  prove every candidate in candidates {
-    may_be(candidate.starts.earliest, started_at)
-      and @explains(readings, tolerance, candidate.origin, candidate.starts.earliest)
-  }
+  (nodes, candidates)
+}
 
-  Location {
-    candidates: candidates.map(candidate => candidate.origin),
-    next: @next_site(readings, tolerance, started_at, candidates),
+// Whether these are just the nodes that fit the readings, in ascending order.
+pub spec fn Network.lists_candidate_nodes(
+  self,
+  readings: [Reading],
+  tolerance: Int,
+  started_at: Int?,
+  nodes: [Int],
+) -> Bool {
+  are_ascending_nodes(nodes, @node_count) and every node in 0..@node_count {
+    nodes.has(node) == @is_candidate(readings, tolerance, started_at, :node(node))
   }
 }
 
@@ -99,7 +133,7 @@ pub spec fn Network.is_candidate(
   readings: [Reading],
   tolerance: Int,
   started_at: Int?,
-  origin: Int,
+  origin: Place,
 ) -> Bool {
   any start: Int {
     may_be(start, started_at) and @explains(readings, tolerance, origin, start)
@@ -115,16 +149,17 @@ type Tolerance = Int where it >= 0
 // A span of time that includes both its ends.
 type Window { earliest: Int, latest: Int } where earliest <= latest
 
-type Candidate { origin: Int, starts: Window }
+type Candidate { origin: Place, starts: Window }
 
 // The start times at which an event at this origin explains the readings, if there are any.
 fn Network.possible_starts(
   self,
   readings: [Reading],
   tolerance: Tolerance,
-  origin: Int,
+  origin: Place,
   started_at: Int?,
 ) -> Window? {
+  proved require @is_place(origin), every reading in readings { @sites.has(reading.site) }
   claim every start: Int {
     (result is some(window) and window.earliest <= start <= window.latest)
       == (may_be(start, started_at) and @explains(readings, tolerance, origin, start))
@@ -140,7 +175,7 @@ fn Network.possible_starts(
         == (may_be(start, started_at) and @explains(readings[..at], tolerance, origin, start))
     }
 
-    match (reading.arrival, @travel_time(origin, reading.site)) {
+    match (reading.arrival, @travel_time_from(origin, reading.site)) {
       (:at(time), some(travel)) => {
         earliest = max(earliest, i128(time) - travel - tolerance)
         latest = min(latest, i128(time) - travel + tolerance)

@@ -13,6 +13,8 @@ pub spec fn Network.is_place(self, place: Place) -> Bool {
   }
 }
 
+pub spec fn node_places(nodes: [Int]) -> List<Place> { nodes.map(node => Place.node(node)) }
+
 // How long a signal takes by the quickest route, or none if it never gets there.
 fn Network.travel_time_from(self, origin: Place, site: Int) -> Int? {
   proved require @is_place(origin), @sites.has(site)
