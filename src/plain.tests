@@ -1,7 +1,7 @@
 // Slow and obvious versions of the rules, written from the spec. They use nothing of the package's
 // but its travel times.
-import ../locating { Location, Network, NextSite, StartTime }
-import ./samples { Event, nodes }
+import ../locating { Location, Network, NextSite, StartTime, Stretch }
+import ./samples { Event, Sample, nodes }
 
 // The arrival times, counted from the start if that's known, and otherwise from the earliest.
 fn signature(network: Network, sensors: [Int], start: StartTime, node: Int) -> List<Int?> {
@@ -181,4 +181,32 @@ fn arrival_limits(network: Network, event: Event, origin: Int, site: Int) -> (i1
   (first, last) = try start_limits(network, event, origin)
   travel = try network.travel_time(origin, site)
   (first + travel, last + travel)
+}
+
+// Whether each of these positions fits the readings, as a real node there would.
+pub fn which_fit(given: Sample, event: Event, positions: [(Int, Int)]) -> List<Bool> {
+  cuts = Set.of(positions).keys()
+  split = given.split_at(cuts).network()
+  node_at = Map.of(nodes(cuts.size), at => (cuts[at], given.node_count + at))
+  positions.map(position => start_limits(split, event, node_at[position]) is not none)
+}
+
+// Tries every position on every link, and joins up those that fit.
+pub fn stretches(given: Sample, event: Event) -> List<Stretch> {
+  var positions = List<(Int, Int)>(), found = List<Stretch>()
+  for index, link in given.links {
+    for position in 1..Int(link.time) { positions.push((index, position)) }
+  }
+
+  for at, fits in which_fit(given, event, positions) {
+    (link, position) = positions[at]
+    if not fits { continue }
+    if found.last() is some(run) and run.link == link and run.last == position - 1 {
+      found[found.size - 1].last = position
+    } else {
+      found.push(Stretch { link, first: position, last: position })
+    }
+  }
+
+  found
 }

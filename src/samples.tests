@@ -1,6 +1,6 @@
 // Networks for the tests to share.
 import random
-import ../locating { Link, Network, Reading }
+import ../locating { Link, Network, Place, Reading }
 
 pub fn nodes(count: Size) -> List<Int> { List.filled_by(count, node => node) }
 
@@ -20,6 +20,12 @@ pub data Sample { node_count: Size, links: List<Link>, sites: List<Int> }
 pub fn sample(seed: u64) -> Sample {
   var rng = random.new(seed)
   random_sample(edit rng, 1 + rng.below(10), [0, 1, 2, 3, 4])
+}
+
+// A few nodes whose links have many positions, though not too many to try them all.
+pub fn long_sample(seed: u64) -> Sample {
+  var rng = random.new(seed)
+  random_sample(edit rng, 1 + rng.below(6), [0, 1, 2, 3, 4, 7, 12, 19, 30])
 }
 
 // A network of up to 30 nodes, whose links may take as long as a link can.
@@ -113,9 +119,10 @@ pub fn heard(arrivals: [(Int, Int)]) -> List<Reading> {
 pub data Event { origin: Int, readings: List<Reading>, tolerance: Int, started_at: Int? }
 
 // An event that starts within 5 of time 0, with readings that are within its tolerance.
-pub fn event(network: Network, seed: u64) -> Event {
+pub fn event(network: Network, seed: u64, at: Int? = none) -> Event {
   var rng = random.new(seed), readings = List<Reading>()
-  (origin, start, tolerance) = (rng.below(network.node_count), rng.below(11) - 5, rng.below(3))
+  origin = at else rng.below(network.node_count)
+  (start, tolerance) = (rng.below(11) - 5, rng.below(3))
   for _ in 0..rng.below(5) {
     site = rng.choice(network.sites) else break
     error = rng.below(2 * tolerance + 1) - tolerance
@@ -131,10 +138,10 @@ pub fn event(network: Network, seed: u64) -> Event {
 
 // An event whose start, tolerance and errors are often at or near the ends of their ranges. Its
 // readings are within the tolerance. One that the clock couldn't show is left out.
-pub fn extreme_event(network: Network, seed: u64) -> Event {
+pub fn extreme_event(network: Network, seed: u64, at: Int? = none) -> Event {
   var rng = random.new(seed), readings = List<Reading>()
   (first, last) = (Int.min_value(), Int.max_value())
-  origin = rng.below(network.node_count)
+  origin = at else rng.below(network.node_count)
   start = [first + margin(edit rng), margin(edit rng), last - margin(edit rng)][rng.below(3)]
   tolerance = [margin(edit rng), last / 2 + margin(edit rng), last - margin(edit rng)][rng.below(3)]
   for _ in 0..rng.below(5) {
@@ -150,6 +157,24 @@ pub fn extreme_event(network: Network, seed: u64) -> Event {
   }
 
   Event { origin, readings, tolerance, started_at: if rng.below(2) == 0 { start } else { none } }
+}
+
+// The same kinds of event, but usually partway along a link. The readings come from a network with
+// a real node there.
+pub fn burst(given: Sample, seed: u64) -> (Place, Event) { burst_by(given, seed, event) }
+
+pub fn extreme_burst(given: Sample, seed: u64) -> (Place, Event) {
+  burst_by(given, seed, extreme_event)
+}
+
+fn burst_by(given: Sample, seed: u64, make: fn(Network, u64, Int?) -> Event) -> (Place, Event) {
+  if seed % 8 != 0 and given.some_position(seed) is some((link, position)) {
+    split = given.split_at([(link, position)]).network()
+    return (:along(link, position), make(split, seed +% 1, given.node_count))
+  }
+
+  seen = make(given.network(), seed, none)
+  (:node(seen.origin), seen)
 }
 
 // A time that's about as long as a route in a small sample, or in a wide one.
