@@ -8,6 +8,8 @@ pub data LinkLocation {
   // The positions that fit all the readings, in order of link and then of position. Each stretch is
   // as long as it can be.
   stretches: List<Stretch>,
+  // The best extra place to measure, going by the candidate nodes and the ends of the stretches.
+  next: NextSite?,
 }
 
 // The same as `locate`, but it looks along the links as well as at the nodes.
@@ -18,9 +20,20 @@ pub fn Network.locate_along_links(
   started_at: Int?,
 ) -> LinkLocation fails Problem {
   @check_readings(readings, tolerance)
-  (nodes, _) = @candidate_nodes(readings, tolerance, started_at)
-  LinkLocation { candidates: nodes, stretches: @stretches(readings, tolerance, started_at) }
+  (nodes, at_nodes) = @candidate_nodes(readings, tolerance, started_at)
+  stretches = @stretches(readings, tolerance, started_at)
+  candidates = at_nodes + @with_starts(readings, tolerance, started_at, ends_of(stretches))
+  if candidates.size > max_count { too_many_to_compare() }
+
+  LinkLocation {
+    candidates: nodes,
+    stretches,
+    next: @next_site(readings, tolerance, started_at, candidates),
+  }
 }
+
+// A site's score could overflow with more candidates than this. They'd already fill 40 GB.
+fn too_many_to_compare() -> never { panic("more than 2^30 nodes and ends of stretches fit") }
 
 fn Network.stretches(
   self,
@@ -36,4 +49,29 @@ fn Network.stretches(
   }
 
   stretches
+}
+
+// The first and last positions of each stretch. A stretch of one position counts once.
+fn ends_of(stretches: [Stretch]) -> List<Place> {
+  var ends = List<Place>()
+  for stretch in stretches {
+    ends.push(:along(stretch.link, stretch.first))
+    if stretch.last != stretch.first { ends.push(:along(stretch.link, stretch.last)) }
+  }
+
+  ends
+}
+
+fn Network.with_starts(
+  self,
+  readings: [Reading],
+  tolerance: Tolerance,
+  started_at: Int?,
+  places: [Place],
+) -> List<Candidate> {
+  places.map(origin => {
+    starts = @possible_starts(readings, tolerance, origin, started_at)
+      else panic("the ends of a stretch fit the readings")
+    Candidate { origin, starts }
+  })
 }

@@ -1,7 +1,7 @@
 // The order of links, sites and readings never matters.
 import random
-import ../locating { Link, StartTime }
-import ./samples { Sample, Scale, event }
+import ../locating { Link, StartTime, Stretch }
+import ./samples { Sample, Scale, burst, event, nodes }
 
 // The same network in other words: shuffled, with some repeats, and some two-way links turned.
 fn reworded(given: Sample, seed: u64) -> Sample {
@@ -36,6 +36,36 @@ test "the order of links and sites changes no answer" (seed: u64, scale: Scale, 
     == network.locate(seen.readings, seen.tolerance, seen.started_at)
 }
 
+test "reordering links only renumbers their stretches, and turning one only mirrors them" (
+  seed: u64,
+  scale: Scale,
+  order_seed: u64,
+) {
+  given = scale.sample(seed)
+  var rng = random.new(order_seed), order = nodes(given.links.size)
+  rng.shuffle(edit order)
+  is_turned = given.links.map(link => not link.is_one_way and rng.below(2) == 0)
+  links = order.map(at => {
+    link = given.links[at]
+    if is_turned[at] { Link { ..link, from: link.to, to: link.from } } else { link }
+  })
+
+  (_, seen) = burst(given, order_seed)
+  var expected = given.network().locate_along_links(seen.readings, seen.tolerance, seen.started_at)
+  for edit stretch in expected.stretches {
+    (was, time) = (stretch.link, given.links[stretch.link].time)
+    if is_turned[was] {
+      stretch = Stretch { ..stretch, first: time - stretch.last, last: time - stretch.first }
+    }
+
+    stretch.link = order.find(was) else panic("every link is somewhere in the order")
+  }
+
+  expected.stretches.sort_by(stretch => (stretch.link, stretch.first))
+  other = Sample { ..given, links }.network()
+  expect other.locate_along_links(seen.readings, seen.tolerance, seen.started_at) == expected
+}
+
 test "the order of readings changes no answer" (seed: u64, scale: Scale, order_seed: u64) {
   network = scale.sample(seed).network()
   seen = event(network, order_seed)
@@ -50,6 +80,8 @@ test "the order of readings changes no answer" (seed: u64, scale: Scale, order_s
   rng.shuffle(edit shuffled)
   expect network.locate(shuffled, seen.tolerance, seen.started_at)
     == network.locate(readings, seen.tolerance, seen.started_at)
+  expect network.locate_along_links(shuffled, seen.tolerance, seen.started_at)
+    == network.locate_along_links(readings, seen.tolerance, seen.started_at)
 }
 
 test "the order of sensors doesn't change which nodes look alike" (

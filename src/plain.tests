@@ -150,6 +150,10 @@ fn start_limits(network: Network, event: Event, origin: Int) -> (i128, i128)? {
 // The same as `candidates` and `next_site`, for times of any size.
 pub fn wide_location(network: Network, event: Event) -> Location {
   origins = nodes(network.node_count).filter(node => start_limits(network, event, node) is not none)
+  Location { candidates: origins, next: wide_next_site(network, event, origins) }
+}
+
+fn wide_next_site(network: Network, event: Event, origins: [Int]) -> NextSite? {
   var best: NextSite? = none, best_score = (0, i128(0))
   for site in network.sites {
     if event.readings.any(reading => reading.site == site) { continue }
@@ -173,7 +177,7 @@ pub fn wide_location(network: Network, event: Event) -> Location {
     }
   }
 
-  Location { candidates: origins, next: best }
+  best
 }
 
 // When the signal could truly arrive at the site, at the earliest and at the latest.
@@ -209,4 +213,11 @@ pub fn stretches(given: Sample, event: Event) -> List<Stretch> {
   }
 
   found
+}
+
+// The suggestion for these candidate nodes, and for a real node at each end of these stretches.
+pub fn next_along_links(given: Sample, event: Event, origins: [Int], runs: [Stretch]) -> NextSite? {
+  ends = Set.of(runs.flat_map(run => [(run.link, run.first), (run.link, run.last)])).keys()
+  added = nodes(ends.size).map(at => given.node_count + at)
+  wide_next_site(given.split_at(ends).network(), event, origins + added)
 }

@@ -1,0 +1,108 @@
+import ./plain
+import ./samples { burst, extreme_burst, heard, long_sample, sample, wide_sample }
+
+// README.md's four nodes.
+fn row() -> Network {
+  links = [
+    Link { from: 0, to: 1, time: 100 },
+    Link { from: 1, to: 2, time: 50 },
+    Link { from: 2, to: 3, time: 200 },
+  ]
+
+  Network.new(4, links, [0, 2, 3])
+}
+
+fn pipe(time: u32) -> Network { Network.new(2, [Link { from: 0, to: 1, time }], [0, 1]) }
+
+// Each run is a link with its first and last positions, and `next` is a site with its pairs.
+fn answer(nodes: [Int], runs: [(Int, Int, Int)], next: (Int, Int)? = none) -> LinkLocation {
+  LinkLocation {
+    candidates: nodes,
+    stretches: runs.map(((link, first, last)) => Stretch { link, first, last }),
+    next: next.map(((site, pairs_told_apart)) => NextSite { site, pairs_told_apart }),
+  }
+}
+
+test "a burst between two junctions is found, though no node fits" {
+  readings = heard([(0, 7230), (3, 7120)])
+  expect row().locate_along_links(readings, 5, none) == answer([], [(2, 75, 85)], (2, 0))
+  expect row().locate_along_links(readings, 0, none) == answer([], [(2, 80, 80)])
+  expect row().locate(readings, each(0, 5), none) == Location { candidates: [], next: none }
+}
+
+test "a burst near a junction may be on the pipe to either side" {
+  expect row().locate_along_links(heard([(0, 7103), (3, 7248)]), 5, none)
+    == answer([1], [(0, 98, 99), (1, 1, 7)], (2, 0))
+}
+
+test "a burst beyond both sensors may be anywhere there, unless its start is known" {
+  readings = heard([(0, 7230), (2, 7080)])
+  expect row().locate_along_links(readings, 0, none) == answer([2, 3], [(2, 1, 199)], (3, 6))
+  expect row().locate_along_links(readings, 0, 7000) == answer([], [(2, 80, 80)])
+}
+
+test "a link that no quickest route uses can have two stretches, or one where they meet" {
+  links = [Link { from: 0, to: 1, time: 100 }, Link { from: 1, to: 0, time: 20 }]
+  network = Network.new(2, links, [0, 1])
+  expect network.locate_along_links(heard([(0, 40)]), 2, 0)
+    == answer([], [(0, 38, 42), (0, 78, 82)], (1, 4))
+  expect network.locate_along_links(heard([(0, 40), (1, 20)]), 2, 0) == answer([], [(0, 78, 82)])
+  expect network.locate_along_links(heard([(0, 59)]), 2, 0) == answer([], [(0, 57, 63)], (1, 1))
+}
+
+test "a burst on a one-way link never reaches the end behind it" {
+  network = Network.new(2, [Link { from: 0, to: 1, time: 100, is_one_way: true }], [0, 1])
+  readings = [Reading { site: 0, arrival: :unreached }] + heard([(1, 30)])
+  expect network.locate_along_links(readings, 0, 0) == answer([], [(0, 70, 70)])
+  expect network.locate_along_links(readings, 0, none) == answer([1], [(0, 1, 99)])
+}
+
+test "a loop has positions, and a link that takes 0 or 1 has none" {
+  links = [
+    Link { from: 0, to: 1, time: 1 },
+    Link { from: 0, to: 0, time: 10 },
+    Link { from: 0, to: 1, time: 0 },
+  ]
+
+  network = Network.new(2, links, [0])
+  expect network.locate_along_links(heard([(0, 3)]), 0, 0) == answer([], [(1, 3, 3), (1, 7, 7)])
+  expect network.locate_along_links([], 0, 0) == answer([0, 1], [(1, 1, 9)], (0, 4))
+}
+
+test "a burst between two positions needs 1 more of tolerance" {
+  readings = heard([(0, 1000), (1, 1001)])
+  expect pipe(100).locate_along_links(readings, 0, none) == answer([], [])
+  expect pipe(100).locate_along_links(readings, 1, none) == answer([], [(0, 49, 50)])
+}
+
+test "bad input fails as it does for locate" {
+  expect pipe(100)
+    .locate_along_links(heard([(0, 1000), (1, 1001)]), -1, none) fails :negative_tolerance
+  expect pipe(100).locate_along_links(heard([(2, 1000)]), 0, none) fails :not_a_site(2)
+  expect pipe(100).locate_along_links(heard([(2, 1000)]), -1, none) fails :negative_tolerance
+  expect row().locate_along_links(heard([(0, 0), (1, 0), (9, 0)]), 0, none) fails :not_a_site(1)
+}
+
+test "a link may have billions of positions" {
+  (network, readings) = (pipe(4_000_000_000), heard([(0, 1_000_000_000), (1, 3_000_000_000)]))
+  expect network.locate_along_links(readings, 1000, none)
+    == answer([], [(0, 999_999_000, 1_000_001_000)])
+  expect network.locate_along_links(readings, Int.max_value(), none)
+    == answer([0, 1], [(0, 1, 3_999_999_999)])
+}
+
+test "a stretch of one position is one candidate" {
+  expect pipe(2).locate_along_links([], 0, 0) == answer([0, 1], [(0, 1, 1)], (0, 3))
+}
+
+test "the next site is the one for real nodes at the ends of the stretches" (
+  network_seed: u64,
+  event_seed: u64,
+) {
+  for given in [sample(network_seed), long_sample(network_seed), wide_sample(network_seed)] {
+    for (_, seen) in [burst(given, event_seed), extreme_burst(given, event_seed)] {
+      found = given.network().locate_along_links(seen.readings, seen.tolerance, seen.started_at)
+      expect found.next == plain.next_along_links(given, seen, found.candidates, found.stretches)
+    }
+  }
+}
