@@ -12,6 +12,10 @@ fn run(shape: Shape, node_count: Size) {
   location = network.locate([], 3, none)
   Console.print("locate: {location.candidates.size} candidates in {Clock.monotonic() - began}")
 
+  began = Clock.monotonic()
+  stretches = network.locate_along_links([], 3, none).stretches
+  Console.print("locate_along_links: {stretches.size} stretches in {Clock.monotonic() - began}")
+
   for start in StartTime.all {
     began = Clock.monotonic()
     sensors = network.place_sensors(start).sensors

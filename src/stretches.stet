@@ -38,7 +38,8 @@ fn Network.stretches_on(
   stretches_between(gaps, index, link.time)
 }
 
-// This is none if a site would hear an event on the link but didn't, or did but couldn't have.
+// This is none as soon as a reading is seen to rule out the whole link. Most links are far from the
+// event, and that takes only a few readings.
 fn Network.earliest_on(
   self,
   readings: [Reading],
@@ -52,9 +53,15 @@ fn Network.earliest_on(
   var earliest = Earliest { start, at_from: start, at_to: start }
   for reading in readings {
     (by_from, by_to) = @onward_times(link, reading.site)
-    if (reading.arrival is :unreached) != (by_from is none and by_to is none) { return none }
-    :at(time) = reading.arrival else continue
-    soonest = i128(time) - tolerance
+    :at(time) = reading.arrival else {
+      if by_from is not none or by_to is not none { return none }
+      continue
+    }
+
+    (soonest, latest) = (i128(time) - tolerance, i128(time) + tolerance)
+    may_use_from = by_from is some(rest) and earliest.at_from + rest <= latest
+    may_use_to = by_to is some(rest) and earliest.at_to + rest <= latest
+    if not may_use_from and not may_use_to { return none }
     if by_from is some(rest) { earliest.at_from = max(earliest.at_from, soonest - rest) }
     if by_to is some(rest) { earliest.at_to = max(earliest.at_to, soonest - rest) }
   }

@@ -1,0 +1,63 @@
+// Checks that looking along the links of a grid of 10,000 nodes stays quick, however long they are.
+import locating { Link, Network, Reading }
+import ./shapes { Shape }
+
+const node_count = 10_000
+
+// The links take up to 100, so this makes them take up to 4 billion.
+const long_scale = 40_000_000
+
+fn check(what: Str, took: Duration, limit: Duration) -> Bool {
+  Console.print("{what}: {took} of {limit}, {if took <= limit { "ok" } else { "TOO SLOW" }}")
+  took <= limit
+}
+
+// A burst is halfway along a link in the middle of the grid, and this many sites hear it.
+fn finds_burst_quickly(network: Network, reading_count: Size, tolerance: Int) -> Bool {
+  index = network.links.size / 2
+  link = network.links[index]
+  position = Int(link.time) / 2
+  readings = List.filled_by(reading_count, at => {
+    site = at * node_count / reading_count
+    back = network.travel_time(link.from, site) else panic("a grid is in one piece")
+    forward = network.travel_time(link.to, site) else panic("a grid is in one piece")
+    Reading { site, arrival: :at(min(position + back, link.time - position + forward)) }
+  })
+
+  began = Clock.monotonic()
+  stretches = network.locate_along_links(readings, tolerance, none).stretches
+  took = Clock.monotonic() - began
+  if not stretches.any(each => each.link == index and each.first <= position <= each.last) {
+    panic("the burst was left out")
+  }
+
+  check("{reading_count} readings, with a burst on a link of {link.time}", took, 1s)
+}
+
+// With no readings every place fits, which is the slowest case.
+fn keeps_up_with_locate(network: Network) -> Bool {
+  began = Clock.monotonic()
+  nodes = network.locate([], 3, none).candidates
+  located = Clock.monotonic()
+  location = network.locate_along_links([], 3, none)
+  took = Clock.monotonic() - located
+  if location.candidates != nodes or location.stretches.size != network.links.size {
+    panic("a place was left out")
+  }
+
+  check("no readings", took, (located - began) * 10)
+}
+
+fn main() -> u8 {
+  grid = Shape.grid.network(node_count)
+  long_links = grid.links.map(link => Link { ..link, time: link.time * long_scale })
+  long_grid = Network.new(node_count, long_links, grid.sites)
+  verdicts = [
+    finds_burst_quickly(grid, 140, 3),
+    finds_burst_quickly(grid, node_count, 3),
+    finds_burst_quickly(long_grid, 140, 3 * long_scale),
+    keeps_up_with_locate(long_grid),
+  ]
+
+  if verdicts.has(false) { 1 } else { 0 }
+}
