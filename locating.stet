@@ -16,3 +16,4 @@ part proofs/placement
 part proofs/picks
 part proofs/gains
 part proofs/next_site
+part proofs/stretches

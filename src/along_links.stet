@@ -19,6 +19,28 @@ pub fn Network.locate_along_links(
   tolerance: Int,
   started_at: Int?,
 ) -> LinkLocation fails Problem {
+  claim succeeds == (tolerance >= 0 and every reading in readings { @is_site(reading.site) })
+  claim if succeeds {
+    @lists_candidate_nodes(readings, tolerance, started_at, result.candidates)
+  }
+
+  claim if succeeds {
+    @lists_stretches(readings, tolerance, started_at, result.stretches)
+  }
+
+  claim if succeeds {
+    @is_best_next(
+      readings,
+      tolerance,
+      started_at,
+      node_places(result.candidates) + end_places(result.stretches),
+      result.next,
+    )
+  }
+
+  claim never panics except [too_many_to_compare]
+  claim terminates
+
   @check_readings(readings, tolerance)
   (nodes, at_nodes) = @candidate_nodes(readings, tolerance, started_at)
   stretches = @stretches(readings, tolerance, started_at)
@@ -32,6 +54,30 @@ pub fn Network.locate_along_links(
   }
 }
 
+// Whether the stretches have just the positions that fit the readings, in order, and each is as
+// long as it can be. Only one list of stretches passes.
+pub spec fn Network.lists_stretches(
+  self,
+  readings: [Reading],
+  tolerance: Int,
+  started_at: Int?,
+  stretches: [Stretch],
+) -> Bool {
+  are_in_order(stretches)
+    and (every stretch in stretches { @is_stretch(stretch) })
+    and every link in 0..@links.size {
+      @covers_link(readings, tolerance, started_at, stretches, link)
+    }
+}
+
+pub spec fn end_places(stretches: [Stretch]) -> List<Place> {
+  stretches.flat_map(stretch => {
+    (first, last) =
+      (Place.along(stretch.link, stretch.first), Place.along(stretch.link, stretch.last))
+    if first == last { [first] } else { [first, last] }
+  })
+}
+
 // A site's score could overflow with more candidates than this. They'd already fill 40 GB.
 fn too_many_to_compare() -> never { panic("more than 2^30 nodes and ends of stretches fit") }
 
@@ -42,9 +88,18 @@ fn Network.stretches(
   started_at: Int?,
 ) -> List<Stretch> {
   proved require every reading in readings { @sites.has(reading.site) }
+  claim @lists_stretches(readings, tolerance, started_at, result)
+  claim never panics
+  claim terminates
 
   var stretches = List<Stretch>()
   for link in 0..@links.size {
+    invariant are_in_order(stretches)
+    invariant every stretch in stretches { stretch.link < link and @is_stretch(stretch) }
+    invariant every done in 0..link {
+      @covers_link(readings, tolerance, started_at, stretches, done)
+    }
+
     stretches.append(@stretches_on(readings, tolerance, started_at, link))
   }
 
@@ -53,8 +108,17 @@ fn Network.stretches(
 
 // The first and last positions of each stretch. A stretch of one position counts once.
 fn ends_of(stretches: [Stretch]) -> List<Place> {
+  claim result == end_places(stretches)
+  claim every end in result {
+    any stretch in stretches {
+      end == :along(stretch.link, stretch.first) or end == :along(stretch.link, stretch.last)
+    }
+  }
+
   var ends = List<Place>()
-  for stretch in stretches {
+  for at, stretch in stretches {
+    invariant ends == end_places(stretches[..at])
+
     ends.push(:along(stretch.link, stretch.first))
     if stretch.last != stretch.first { ends.push(:along(stretch.link, stretch.last)) }
   }
@@ -69,6 +133,14 @@ fn Network.with_starts(
   started_at: Int?,
   places: [Place],
 ) -> List<Candidate> {
+  proved require every reading in readings { @sites.has(reading.site) }
+  proved require every place in places {
+    @is_place(place) and @is_candidate(readings, tolerance, started_at, place)
+  }
+
+  claim origins_of(result) == places and @have_their_starts(readings, tolerance, started_at, result)
+  claim never panics
+
   places.map(origin => {
     starts = @possible_starts(readings, tolerance, origin, started_at)
       else panic("the ends of a stretch fit the readings")
