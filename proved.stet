@@ -1,6 +1,7 @@
 // Rules about several calls together, in terms of the links and sites that the user supplied.
 import ./locating {
-  Link, Network, Place, Reading, Route, StartTime, TravelTime, is_quickest, is_route, may_be,
+  Link, Network, Place, Reading, Route, StartTime, TravelTime, is_in_stretch, is_quickest, is_route,
+  may_be,
 }
 
 // Whether an event at this origin and start time could have given the reading, by these links.
@@ -50,7 +51,118 @@ pub proof fn candidates_fit_the_links(
   }
 }
 
-// When a site is sure to tell two nodes apart, no reading there leaves both as candidates.
+// Whether a signal from this position on the link can get to the site within this time, by running
+// on to the link's `to` end or back to its `from` end, and then taking any route.
+pub spec fn arrives_by(links: [Link], link: Link, position: Int, site: Int, time: Int) -> Bool {
+  has_route_within(links, link.to, site, time - (link.time - position))
+    or (not link.is_one_way and has_route_within(links, link.from, site, time - position))
+}
+
+pub spec fn has_route_within(links: [Link], from: Int, to: Int, time: Int) -> Bool {
+  any route: Route {
+    is_route(links, route.hops, from, to) and route.time() <= time
+  }
+}
+
+// The same as could_give, for an event at a position on a link. No route gets the signal there
+// sooner than the tolerance allows, and some route gets it there soon enough.
+pub spec fn could_give_along(
+  links: [Link],
+  link: Link,
+  position: Int,
+  start: Int,
+  reading: Reading,
+  tolerance: Int,
+) -> Bool {
+  match reading.arrival {
+    :at(time) => arrives_by(links, link, position, reading.site, time + tolerance - start)
+      and not arrives_by(links, link, position, reading.site, time - tolerance - start - 1)
+    :unreached => not reaches_any(links, link.to, [reading.site])
+      and (link.is_one_way or not reaches_any(links, link.from, [reading.site]))
+  }
+}
+
+// The true position is never left out, and each one in a stretch could be the true position.
+pub proof fn stretches_fit_the_links(
+  node_count: Size,
+  links: [Link],
+  sites: [Int],
+  readings: [Reading],
+  tolerance: Int,
+  started_at: Int?,
+  link: Int,
+  position: Int,
+) {
+  require 0 <= link < links.size, 0 < position < links[link].time
+  claim if Network.new(node_count, links, sites) returns network {
+    if network.locate_along_links(readings, tolerance, started_at) returns location {
+      is_in_stretch(location.stretches, link, position) == any start: Int {
+        may_be(start, started_at) and every reading in readings {
+          could_give_along(links, links[link], position, start, reading, tolerance)
+        }
+      }
+    }
+  }
+
+  if Network.new(node_count, links, sites) returns network {
+    if network.locate_along_links(readings, tolerance, started_at) returns _ {
+      prove every start: Int {
+        every reading in readings {
+          network.explains([reading], tolerance, :along(link, position), start)
+            == could_give_along(links, links[link], position, start, reading, tolerance)
+        }
+      } by {
+        routes_give_the_time(network, link, position, start, reading, tolerance)
+      }
+
+      prove every start: Int {
+        network.explains(readings, tolerance, :along(link, position), start)
+          == every reading in readings {
+            could_give_along(links, links[link], position, start, reading, tolerance)
+          }
+      }
+    }
+  }
+}
+
+proof fn routes_give_the_time(
+  network: Network,
+  link: Int,
+  position: Int,
+  start: Int,
+  reading: Reading,
+  tolerance: Int,
+) {
+  require network.is_place(:along(link, position))
+  require every end in [network.links[link].from, network.links[link].to] {
+    is_quickest(network.links, end, reading.site, network.time(end, reading.site))
+  }
+
+  claim network.explains([reading], tolerance, :along(link, position), start)
+    == could_give_along(network.links, network.links[link], position, start, reading, tolerance)
+}
+
+// Looking along the links finds the same nodes.
+pub proof fn both_calls_find_the_same_nodes(
+  network: Network,
+  readings: [Reading],
+  tolerance: Int,
+  started_at: Int?,
+) {
+  claim if network.locate(readings, tolerance, started_at) returns location {
+    if network.locate_along_links(readings, tolerance, started_at) returns along_links {
+      along_links.candidates == location.candidates
+    }
+  }
+
+  if network.locate(readings, tolerance, started_at) returns location {
+    if network.locate_along_links(readings, tolerance, started_at) returns along_links {
+      same_members_sorted(along_links.candidates, location.candidates, (a, b) => a < b)
+    }
+  }
+}
+
+// When a site is sure to tell two places apart, no reading there leaves both as candidates.
 pub proof fn sure_pair_is_told_apart(
   network: Network,
   readings: [Reading],
