@@ -1,6 +1,6 @@
 # locating
 
-A Stet package for finding where a leak or a fault began. Give it a network's travel times and the places where a sensor is permitted. It chooses a few sensors whose distances identify every node, and later turns their readings into the candidate origins and the best extra place to measure.
+A Stet package for finding where a leak or a fault began. Give it a network's travel times and the places where a sensor is permitted. It chooses a few sensors whose distances identify every node, and later turns their readings into the candidate origins, at the nodes or along the pipes, and the best extra place to measure.
 
 Add it to your program with `stet add DIR local/locating`, where DIR is this folder.
 
@@ -37,6 +37,7 @@ demo/main.stet is a longer example, which follows the suggestions for extra read
 | `place_sensors(start)` | The `sensors`, whether the placement `is_complete`, the groups of nodes that are `indistinguishable` by any permitted sensors, and the nodes that are `unheard` at every permitted site. `start` says whether an event's start time will be `:known` or `:unknown`. |
 | `look_alikes(sensors, start)` | The groups of nodes that sensors of your own choice can't tell apart. |
 | `locate(readings, tolerance, started_at)` | The `candidates`, and the `next` site to measure. If that's none, the unread sites can't help. `started_at` is the start time, or `none` if it's unknown. If the readings are travel times, pass 0. |
+| `locate_along_links(readings, tolerance, started_at)` | The same `candidates`, the `stretches` of links that fit too, and the `next` site to measure. See below. |
 | `travel_time(origin, site)` | The quickest time, or none if there's no route. It panics unless `origin` is a node and `is_site(site)`. |
 
 The other calls fail with a `Problem` for a node that doesn't exist, a sensor that isn't at a permitted site, a negative tolerance, or more than 2^30 nodes or link directions.
@@ -44,10 +45,54 @@ The other calls fail with a `Problem` for a node that doesn't exist, a sensor th
 - Nodes are numbered from 0. Times are whole numbers in one unit of your choice, such as microseconds. A link's time is a u32, and a reading may be any Int.
 - A sensor hears a node if there's a route from the node to the sensor, and it hears its own node. A placement is complete if its sensors hear every node and give each a distinct signature.
 - An event at an `unheard` node looks like no event at all, so that list says where you need a new site. Two or more such nodes are also a group in `indistinguishable`.
-- An event starts at a node. To find one partway along a pipe, split the pipe with more nodes.
 - A reading of `:unreached` says that the signal never gets there. If a sensor is broken, or may still hear it, leave its reading out.
-- No candidates means that some reading is outside the tolerance, or that the travel times are wrong. Make the tolerance cover the error in both.
+- `locate` only looks at the nodes. If `locate_along_links` finds nothing either, some reading is outside the tolerance, or the travel times are wrong. Make the tolerance cover the error in both.
 - None of a placement's sensors can be spared, but a smaller set may exist.
+
+## Locate a burst partway along a pipe
+
+`locate_along_links` takes the same input as `locate`, and looks along the links as well as at the nodes. This is demo/burst.stet.
+
+```stet
+import local/locating { Link, Network, Reading }
+
+fn main() {
+  links = [
+    Link { from: 0, to: 1, time: 100 },
+    Link { from: 1, to: 2, time: 50 },
+    Link { from: 2, to: 3, time: 200 },
+  ]
+
+  metres = [120, 60, 240]  // Each pipe's length.
+  network = Network.new(4, links, [0, 2, 3])
+
+  // No node fits these readings.
+  readings = [Reading { site: 0, arrival: :at(7230) }, Reading { site: 3, arrival: :at(7120) }]
+  location = network.locate_along_links(readings, 5, none)
+  Console.print("{location.candidates}")  // []
+
+  for stretch in location.stretches {
+    (link, length) = (links[stretch.link], metres[stretch.link])
+    near = stretch.first * length / link.time
+    far = (stretch.last * length).ceil_div(link.time)
+
+    // Pipe 2: dig from 90 to 102 m past node 2
+    Console.print("Pipe {stretch.link}: dig from {near} to {far} m past node {link.from}")
+  }
+
+  if location.next is some(next) { Console.print("Measure at {next.site}") }  // Measure at 2
+}
+```
+
+- A stretch has a `link`, which is an index into the list that you gave, and the `first` and `last` of a run of positions that all fit. Each is as long as it can be, and they're in order of link and then of position. A link may have several.
+- A position is the travel time from the link's `from` end, from 1 to one less than the link's time. The ends are nodes, so look at `candidates` too.
+- **To turn a position into metres** from the `from` end, multiply it by the pipe's length and divide by the link's time. That takes the signal's speed to be the same all along the pipe.
+- `next` is chosen as it is for `locate`. Its candidates are the candidate nodes, and the first and last positions of each stretch.
+
+It has these limits.
+- Positions and start times are whole numbers. Adding 1 to the tolerance covers an event that falls between them.
+- Placing sensors is still about nodes, so a complete placement may leave a long stretch. The check in the next section is about nodes too.
+- The suggestion weighs only the ends of a stretch. So even if `next` is none, another reading may shorten one.
 
 ## Check a placement against your tolerance
 
@@ -88,12 +133,14 @@ A network keeps 8 bytes for each pair of a node and a site, so 10,000 of each ta
 | A one-way tree of 10,000 nodes | 0.1 s | 19 s, for 7,491 sensors | 0.04 s |
 | A star of 10,000 nodes | 0.9 s | 26 s, for 9,999 sensors | 0.6 s |
 
+The time and memory that `locate_along_links` takes don't grow with the links' times. On that grid it takes 2 ms with 140 readings of one burst and a tight tolerance. With no readings, when every place fits, it takes 9 s, which is about six times as long as `locate`.
+
 On each of the benchmark's shapes, placing sensors among twice the nodes takes up to about five times as long.
 
 ## What's proved
 
 **The network**
-- It has exactly the sites that you gave. Each travel time is that of the quickest route along your links, and is none exactly when there's no route. That includes one-way links and links that take no time. Everything below is proved for those times.
+- It has exactly the links and sites that you gave. Each travel time is that of the quickest route along your links, and is none exactly when there's no route. That includes one-way links and links that take no time. Everything below is proved for those times.
 
 **Placing sensors**
 - A placement is called complete exactly when its sensors hear every node and give each a distinct signature.
@@ -110,9 +157,15 @@ On each of the benchmark's shapes, placing sensors among twice the nodes takes u
 - A suggested site is a permitted one that has no reading yet. Its `pairs_told_apart` is exact, and no site is sure to tell apart more.
 - If no site is suggested, no readings from the unread sites could keep some candidates and rule out others.
 
+**Locating along links**
+- A position is in a stretch exactly when an event there could have given all the readings, so the true one is never left out when they're within the tolerance. proved.stet says this of routes along your own links, from `Network.new` through to `locate_along_links`.
+- The stretches are in order, each is on a real link and between its ends, and no two on one link touch.
+- The candidate nodes are the same as `locate`'s.
+- What's said above of a suggestion, or the lack of one, holds with the candidate nodes and the ends of the stretches as the candidates.
+
 **Every call**
 - A call fails exactly when its input has one of the problems that are listed above.
-- Every call ends, and none panics, unless `travel_time` is given something that isn't a node or a site.
+- Every call ends, and none panics, unless `travel_time` is given something that isn't a node or a site, or `locate_along_links` finds more than 2^30 candidate nodes and ends of stretches, which would fill 40 GB.
 
 **Where the proofs stop**
 - They don't cover time or memory. Nor do they cover the stack in `place_sensors`, whose one recursion halves a list and so goes about 30 calls deep at most.
@@ -123,8 +176,11 @@ On each of the benchmark's shapes, placing sensors among twice the nodes takes u
 - Which site is suggested among those that are sure to tell apart equally many pairs, and that none is when each unread site would read the same for all the candidates.
 - Which redundant sensors are dropped when there's a choice, and the order of those that are kept.
 - That the order of links, sites and readings changes neither of those.
+- That reordering links only renumbers their stretches, that turning a two-way link round only mirrors them, and that neither changes the suggestion.
+- That adding 1 to the tolerance covers an event between whole numbers.
 - The function `is_pinned_down` above, and that an origin fails it only if some readings really would leave another candidate.
 - Which `Problem` a call fails with.
 - How long `place_sensors` takes. test/speed.sh limits that on nine shapes of network, with 4,000 nodes.
+- How long `locate_along_links` takes. The same script limits that on a grid of 10,000 nodes, with short links and with links that take billions.
 
-The tests also compare the answers with slow and plain versions. They use generated networks of up to 30 nodes, with links of any time, a few of 80 sites, and readings and tolerances at the ends of their range.
+The tests also compare the answers with slow and plain versions. They use generated networks of up to 30 nodes, with links of any time, a few of 80 sites, and readings and tolerances at the ends of their range. Stretches are compared with networks whose links are split by real nodes.

@@ -1,5 +1,6 @@
+import random
 import ./plain
-import ./samples { burst, extreme_burst, heard, long_sample, sample, wide_sample }
+import ./samples { Sample, burst, extreme_burst, heard, long_sample, sample, wide_sample }
 
 // README.md's four nodes.
 fn row() -> Network {
@@ -105,4 +106,51 @@ test "the next site is the one for real nodes at the ends of the stretches" (
       expect found.next == plain.next_along_links(given, seen, found.candidates, found.stretches)
     }
   }
+}
+
+// The rest are README.md's limits.
+
+test "adding 1 to the tolerance covers an event between whole positions and start times" (
+  seed: u64,
+  event_seed: u64,
+) {
+  // The event happens in a copy of the network that's timed in tenths.
+  given = long_sample(seed)
+  fine = Sample { ..given, links: given.links.map(link => Link { ..link, time: link.time * 10 }) }
+  (index, tenths) = fine.some_position(event_seed) else return
+  split = fine.split_at([(index, tenths)]).network()
+  var rng = random.new(event_seed +% 1)
+  (start, tolerance) = (rng.below(10), 1 + rng.below(2))
+  readings = given.sites.map(site => {
+    travel = split.travel_time(given.node_count, site)
+      else return Reading { site, arrival: :unreached }
+    soonest = (start + travel).ceil_div(10) - tolerance
+    latest = (start + travel) / 10 + tolerance
+    Reading { site, arrival: :at([soonest, latest][rng.below(2)]) }
+  })
+
+  started_at: Int? = if rng.below(2) == 0 { (start + 5) / 10 } else { none }
+  found = given.network().locate_along_links(readings, tolerance + 1, started_at)
+  link = given.links[index]
+  expect [tenths / 10, tenths.ceil_div(10)].any(position => {
+    if position == 0 { return found.candidates.has(link.from) }
+    if position == link.time { return found.candidates.has(link.to) }
+    found.stretches.any(run => run.link == index and run.first <= position <= run.last)
+  })
+}
+
+test "a complete placement may leave a long stretch" {
+  links = [Link { from: 0, to: 1, time: 10 }, Link { from: 1, to: 1, time: 1000 }]
+  network = Network.new(2, links, [0, 1])
+  placement = network.place_sensors(:unknown)
+  expect placement.is_complete and placement.sensors.sorted() == [0, 1]
+  expect network.locate_along_links(heard([(0, 310), (1, 300)]), 0, none)
+    == answer([1], [(1, 1, 999)])
+}
+
+test "no site is suggested if the ends of a stretch look alike, though one could shorten it" {
+  links = [Link { from: 0, to: 0, time: 10 }, Link { from: 0, to: 1, time: 50, is_one_way: true }]
+  network = Network.new(2, links, [0, 1])
+  expect network.locate_along_links(heard([(0, 3)]), 2, 0) == answer([], [(0, 1, 9)])
+  expect network.locate_along_links(heard([(0, 3), (1, 57)]), 2, 0) == answer([], [(0, 5, 5)])
 }

@@ -9,8 +9,8 @@ pub type Arrival = at(Int) | unreached
 pub data Reading { site: Int, arrival: Arrival }
 
 pub data Location {
-  // The nodes that fit all the readings, in ascending order. If there are none, some reading is
-  // outside the tolerance, or the travel times are wrong.
+  // The nodes that fit all the readings, in ascending order. If there are none, the event was
+  // partway along a link, some reading is outside the tolerance, or the travel times are wrong.
   candidates: List<Int>,
   // The best extra place to measure. If it's none, the unread sites can't narrow the candidates.
   next: NextSite?,
