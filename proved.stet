@@ -154,12 +154,6 @@ pub proof fn both_calls_find_the_same_nodes(
       along_links.candidates == location.candidates
     }
   }
-
-  if network.locate(readings, tolerance, started_at) returns location {
-    if network.locate_along_links(readings, tolerance, started_at) returns along_links {
-      same_members_sorted(along_links.candidates, location.candidates, (a, b) => a < b)
-    }
-  }
 }
 
 // When a site is sure to tell two places apart, no reading there leaves both as candidates.

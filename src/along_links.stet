@@ -94,8 +94,9 @@ fn Network.stretches(
 
   var stretches = List<Stretch>()
   for link in 0..@links.size {
-    invariant are_in_order(stretches)
     invariant every stretch in stretches { stretch.link < link and @is_stretch(stretch) }
+
+    // The links so far have just the positions that fit.
     invariant every done in 0..link {
       @covers_link(readings, tolerance, started_at, stretches, done)
     }
@@ -116,9 +117,7 @@ fn ends_of(stretches: [Stretch]) -> List<Place> {
   }
 
   var ends = List<Place>()
-  for at, stretch in stretches {
-    invariant ends == end_places(stretches[..at])
-
+  for stretch in stretches {
     ends.push(:along(stretch.link, stretch.first))
     if stretch.last != stretch.first { ends.push(:along(stretch.link, stretch.last)) }
   }

@@ -112,10 +112,6 @@ fn Network.next_site(
   claim never panics
   claim terminates
 
-  prove every at, candidate in candidates {
-    origins_of(candidates)[at] == candidate.origin and @is_place(candidate.origin)
-  }
-
   read_sites = Set.of(readings.map(reading => reading.site))
   unread = @sites.filter(site => not read_sites.has(site))
   scores = parallel.map(unread, site => @score(site, candidates, tolerance))

@@ -96,7 +96,7 @@ fn Network.candidate_nodes(
 
   var nodes = List<Int>(), candidates = List<Candidate>()
   for node in 0..@node_count {
-    invariant are_ascending_nodes(nodes, node) and origins_of(candidates) == node_places(nodes)
+    // Of the nodes so far, just those that fit are listed.
     invariant every each in 0..node {
       nodes.has(each) == @is_candidate(readings, tolerance, started_at, :node(each))
     }

@@ -74,8 +74,6 @@ fn Network.stretches_on(
   earliest = @earliest_on(readings, tolerance, started_at, index) else return []
   var gaps = earliest.late_starts(link.time, started_at else Int.max_value())
   for at, reading in readings {
-    invariant every gap in gaps { gap.is_within(link.time) }
-
     // The gaps have just the positions whose earliest start is too late for what's been seen so
     // far.
     invariant every position in 1..Int(link.time) {
@@ -223,9 +221,6 @@ fn stretches_between(take gaps: List<Gap>, link: Int, length: u32) -> List<Stret
   gaps.retain(gap => gap.first <= gap.last)
   gaps.sort_by(gap => gap.first)
   var stretches = List<Stretch>(), first = 1
-  prove every position in 1..Int(length) {
-    is_in_gap(gaps, position) == is_in_gap(old gaps, position)
-  }
 
   for at, gap in gaps {
     invariant 1 <= first <= max(length, 1) and are_in_order(stretches)
