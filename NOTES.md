@@ -5,11 +5,13 @@
 2. A node is a candidate, or a position is in a stretch, only if an event there could have given all the readings.
 3. A placement is called complete only if every node is heard and has a distinct signature.
 4. Nodes that no permitted sensors could tell apart are listed together, and no others are. Those that no permitted site could hear are listed as unheard, and no others are.
-5. The chosen sensors are at permitted sites, and tell apart every pair that all the sites together could.
-6. If any permitted site could hear an event, one of the chosen sensors hears it.
-7. No chosen sensor is redundant: with any one gone, the rest would confuse two nodes that they told apart, or miss a node that they heard.
+5. A placement's sensors are at permitted sites, and tell apart every pair that all the sites together could.
+6. If any permitted site could hear an event, one of a placement's sensors hears it.
+7. No chosen sensor is redundant: with any one gone, the rest would confuse two nodes that they told apart, or miss a node that they heard. An installed sensor isn't chosen, and is kept even if it's redundant.
 8. No other site is sure to tell apart more pairs of candidates than the one that's suggested. When looking along the links, the candidates are the candidate nodes and the first and last positions of each stretch.
 9. Each stretch is as long as it can be, so two on one link never touch. They're in order of link, and then of position.
+10. With nothing installed, building on the installed sensors gives exactly the placement that starts from nothing.
+11. If the installed sensors already hear and tell apart all that the permitted sites could, no new site is asked for.
 
 ## Other rules
 - A signal takes the quickest route, and only its first arrival counts.
@@ -19,6 +21,8 @@
 - The order of sites and readings never matters, and a site that's listed twice counts once.
 - The order of links only decides their numbers, and the order of a two-way link's ends only decides which end its positions count from. Neither changes a suggestion.
 - A placement compares exact times, and takes no account of the tolerance.
+- Installed sensors count as the first picks, lowest number first, and the search goes on from there by the same rules.
+- If several installed sensors aren't at permitted sites, the refusal names the lowest, so that their order doesn't matter there either.
 - When no single site tells any more nodes apart, as at the first pick with an unknown start, a reference sensor is picked. It's at the site that would best tell apart the nodes that no sensor hears yet if the start were known.
 - The best extra place is the unread permitted site that is sure to tell apart the most pairs of candidates, whatever it reads within the tolerance.
 - A stretch of one position counts as one candidate, and a longer one as two, so a single long stretch can earn a suggestion.
@@ -26,6 +30,6 @@
 - Among sites that are sure to tell apart equally many pairs, the one where the candidates' readings differ most is suggested.
 - Between equally good sites, the one with the lowest number wins.
 - Once no more pairs can be told apart, if a node that a permitted site could hear is still unheard, the lowest-numbered site that hears it is picked too.
-- Redundant sensors are then dropped in the order in which they were picked.
+- Redundant new picks are then dropped in the order in which they were picked.
 - A site may have several readings, and a candidate has to fit them all.
 - An event starts at a time that's an Int, so one that began before the lowest Int isn't considered. When sites are compared, an arrival that would be past the end of that range counts like any other.
