@@ -67,7 +67,17 @@ pub spec fn Network.is_best_pick(self, sensors: [Int], start: StartTime, pick: I
 }
 
 pub spec fn Network.are_greedy_picks(self, picks: [Int], start: StartTime) -> Bool {
-  every at, pick in picks { @is_best_pick(picks[..at], start, pick) }
+  @are_greedy_after([], picks, start)
+}
+
+// Whether each pick is the best one to add to the installed sensors and the picks before it.
+pub spec fn Network.are_greedy_after(
+  self,
+  installed: [Int],
+  picks: [Int],
+  start: StartTime,
+) -> Bool {
+  every at, pick in picks { @is_best_pick(installed + picks[..at], start, pick) }
 }
 
 // These only affect time and memory.
@@ -79,23 +89,26 @@ type Tuning {
 }
 
 // Adds the best site until the nodes have `goal` distinct signatures, and then one more if that's
-// needed to hear all that can be heard.
-fn Network.pick_sensors(self, start: StartTime, goal: Int, tuning: Tuning) -> List<Int> {
-  proved require @is_goal(start, goal)
+// needed to hear all that can be heard. It goes on from the signatures that the installed sensors
+// give, and returns just the new picks.
+fn Network.pick_sensors(self, installed: Signatures, goal: Int, tuning: Tuning) -> List<Int> {
+  proved require @are_true(installed), @is_goal(installed.start, goal)
   claim is_subset(result, @sites)
-    and @do_whole_job(result, start)
-    and @are_greedy_picks(result, start)
+    and @do_whole_job(installed.sensors + result, installed.start)
+    and @are_greedy_after(installed.sensors, result, installed.start)
   claim never panics
   claim terminates
 
-  var sensors = List<Int>(), signatures = Signatures.new(@node_count, start)
+  var sensors = List<Int>(), signatures = installed
   var gains: List<PairCount> = List.filled(@sites.size, @node_count * @node_count)
   var kept = List.filled(@sites.size, Kept {})
   while signatures.distinct_count() < goal {
-    invariant signatures.start == start and signatures.sensors == sensors and @are_true(signatures)
+    invariant signatures.start == installed.start
+      and signatures.sensors == installed.sensors + sensors
+      and @are_true(signatures)
 
     // Each pick so far was the best, no remembered gain is too low, and no kept list is wrong.
-    invariant @are_greedy_picks(sensors, start)
+    invariant @are_greedy_after(installed.sensors, sensors, installed.start)
       and @are_bounds(signatures, gains)
       and @are_current(kept, signatures)
 

@@ -67,8 +67,9 @@ pub fn Network.place_sensors(self, start: StartTime) -> Placement {
   (goal, unheard) = (at_best.distinct_count(), at_best.unheard())
   proof all_sites_set_the_goal(self, at_best)
   proof unheard_nodes_are_listed(self, at_best)
-  picks = @pick_sensors(start, goal, Tuning {})
-  sensors = @without_redundant(picks, @signatures([], start), goal, unheard)
+  at_first = @signatures([], start)
+  picks = @pick_sensors(at_first, goal, Tuning {})
+  sensors = @without_redundant(picks, at_first, goal, unheard)
   proof enough_is_as_complete(self, sensors, start)
 
   // If the list isn't empty, its first node shows that the sensors miss one.

@@ -1,5 +1,5 @@
 import ./plain
-import ./samples { Scale, even_links, large_sample, line, nodes, sample }
+import ./samples { Scale, even_links, large_sample, line, nodes, sample, some_sites }
 
 test "a line needs one end with a known start, and both without" {
   network = line(6, nodes(6))
@@ -165,6 +165,22 @@ test "the picks don't depend on how many sites are tried one by one, or on what'
 ) {
   network = scale.sample(seed).network()
   goal = network.signatures(network.sites, start).distinct_count()
-  expect network.pick_sensors(start, goal, Tuning { tries, min_uses })
+  expect network.pick_sensors(network.signatures([], start), goal, Tuning { tries, min_uses })
     == plain.picks(network, start)
+}
+
+test "the search goes on from installed sensors as a plain one does" (
+  seed: u64,
+  scale: Scale,
+  start: StartTime,
+  installed_seed: u64,
+  tries: Few,
+  min_uses: Few,
+) {
+  network = scale.sample(seed).network()
+  installed = some_sites(network, installed_seed)
+  goal = network.signatures(network.sites, start).distinct_count()
+  picks =
+    network.pick_sensors(network.signatures(installed, start), goal, Tuning { tries, min_uses })
+  expect installed + picks == plain.picks(network, start, installed)
 }

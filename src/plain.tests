@@ -28,9 +28,9 @@ pub fn unheard(network: Network, sensors: [Int]) -> List<Int> {
   nodes(network.node_count).filter(node => sensors.all(s => network.travel_time(node, s) is none))
 }
 
-// All the picks, before any are dropped.
-pub fn picks(network: Network, start: StartTime) -> List<Int> {
-  var sensors = greedy_picks(network, start)
+// All the picks, before any are dropped. The installed sites count as the first ones.
+pub fn picks(network: Network, start: StartTime, installed: [Int] = []) -> List<Int> {
+  var sensors = greedy_picks(network, start, installed)
   for node in nodes(network.node_count) {
     if not unheard(network, sensors).has(node) { continue }
     hearing = network.sites.filter(site => network.travel_time(node, site) is not none)
@@ -40,9 +40,9 @@ pub fn picks(network: Network, start: StartTime) -> List<Int> {
   sensors
 }
 
-fn greedy_picks(network: Network, start: StartTime) -> List<Int> {
+fn greedy_picks(network: Network, start: StartTime, installed: [Int]) -> List<Int> {
   all = nodes(network.node_count)
-  var sensors = List<Int>()
+  var sensors = all.filter(node => installed.has(node))
   loop {
     pairs = alike_pairs(network, sensors, start, all)
     if pairs == alike_pairs(network, network.sites, start, all) { return sensors }

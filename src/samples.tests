@@ -86,6 +86,13 @@ pub fn Scale.sample(self, seed: u64) -> Sample {
 
 pub fn Sample.network(self) -> Network { Network.new(@node_count, @links, @sites) }
 
+// Some of the sites, in ascending order. They're usually few, but may be all of them.
+pub fn some_sites(network: Network, seed: u64) -> List<Int> {
+  var rng = random.new(seed)
+  one_in = [1, 2, 4, 4, 8, 8][rng.below(6)]
+  network.sites.filter(_ => rng.below(one_in) == 0)
+}
+
 // The same network with a new node at each of these positions, which are each a link and a position
 // on it. The new nodes are numbered after the others, in the order in which they're given.
 pub fn Sample.split_at(self, cuts: [(Int, Int)]) -> Sample {
