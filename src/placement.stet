@@ -3,7 +3,8 @@
 part of locating
 
 pub data Placement {
-  // In the order in which they were picked.
+  // Any installed ones in ascending order, and then the new ones in the order in which they were
+  // picked.
   sensors: List<Int>,
   // Whether these sensors hear every node, and give each a distinct signature.
   is_complete: Bool,
@@ -61,15 +62,32 @@ pub fn Network.place_sensors(self, start: StartTime) -> Placement {
   claim never panics except ["deep recursion"]
   claim terminates
 
+  @fill_gaps([], start)
+}
+
+// Keeps all the installed sensors, and adds new ones until together they hear and tell apart all
+// the nodes that the permitted sites can. None of the new ones can be spared.
+pub fn Network.place_more_sensors(self, installed: [Int], start: StartTime) -> Placement
+    fails Problem {
+  var in_order = installed.sorted()
+  in_order.dedup()
+  @check_sensors(in_order)
+  @fill_gaps(in_order, start)
+}
+
+// The installed sensors as they're given, and then the new picks that turn out to be needed.
+fn Network.fill_gaps(self, installed: [Int], start: StartTime) -> Placement {
+  proved require is_subset(installed, @sites)
+
   at_best = @signatures(@sites, start)
   indistinguishable = at_best.groups()
   prove @lists_look_alikes(@sites, start, indistinguishable)
   (goal, unheard) = (at_best.distinct_count(), at_best.unheard())
   proof all_sites_set_the_goal(self, at_best)
   proof unheard_nodes_are_listed(self, at_best)
-  at_first = @signatures([], start)
+  at_first = @signatures(installed, start)
   picks = @pick_sensors(at_first, goal, Tuning {})
-  sensors = @without_redundant(picks, at_first, goal, unheard)
+  sensors = installed + @without_redundant(picks, at_first, goal, unheard)
   proof enough_is_as_complete(self, sensors, start)
 
   // If the list isn't empty, its first node shows that the sensors miss one.

@@ -56,10 +56,11 @@ fn greedy_picks(network: Network, start: StartTime, installed: [Int]) -> List<In
   }
 }
 
-pub fn placed_sensors(network: Network, start: StartTime) -> List<Int> {
-  picked = picks(network, start)
+pub fn placed_sensors(network: Network, start: StartTime, installed: [Int] = []) -> List<Int> {
+  picked = picks(network, start, installed)
   var sensors = copy picked
   for sensor in picked {
+    if installed.has(sensor) { continue }
     rest = sensors.filter(other => other != sensor)
     if look_alikes(network, rest, start) == look_alikes(network, sensors, start)
         and unheard(network, rest) == unheard(network, sensors) {

@@ -86,11 +86,14 @@ pub fn Network.look_alikes(self, sensors: [Int], start: StartTime) -> List<List<
   claim never panics
   claim terminates
 
+  @check_sensors(sensors)
+  @signatures(sensors, start).groups()
+}
+
+fn Network.check_sensors(self, sensors: [Int]) fails Problem {
   for sensor in sensors {
     if not @is_site(sensor) { fail :not_a_site(sensor) }
   }
-
-  @signatures(sensors, start).groups()
 }
 
 // A node's signature, in a form whose size doesn't grow with the number of sensors.

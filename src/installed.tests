@@ -1,0 +1,135 @@
+// Building on the sensors that are already installed.
+import random
+import ../locating { Link, Network, Placement, Reading, StartTime }
+import ./plain
+import ./samples { Scale, even_links, large_sample, line, nodes, some_sites }
+
+// README.md's four nodes. Any others have no links and aren't sites.
+fn row(node_count: Size = 4) -> Network {
+  links = [
+    Link { from: 0, to: 1, time: 100 },
+    Link { from: 1, to: 2, time: 50 },
+    Link { from: 2, to: 3, time: 200 },
+  ]
+
+  Network.new(node_count, links, [0, 2, 3])
+}
+
+fn complete(sensors: [Int]) -> Placement {
+  Placement { sensors, is_complete: true, indistinguishable: [], unheard: [] }
+}
+
+test "the installed sensors come first, in ascending order and once each" {
+  expect row().place_more_sensors([], :unknown) == complete([0, 3])
+  expect row().place_more_sensors([3], :unknown) == complete([3, 0])
+  expect row().place_more_sensors([3, 0, 3], :unknown) == complete([0, 3])
+}
+
+test "an installed sensor does the job of the one that would have been picked" {
+  expect row().place_sensors(:known) == complete([0])
+  expect row().place_more_sensors([2], :known) == complete([2])
+}
+
+test "each installed leaf of a star saves a new one" {
+  star = Network.new(5, even_links([(0, 1), (0, 2), (0, 3), (0, 4)]), nodes(5))
+  expect star.place_sensors(:known) == complete([1, 2, 3])
+  expect star.place_more_sensors([4], :known) == complete([4, 1, 2])
+  expect star.place_more_sensors([4, 3], :known) == complete([3, 4, 1])
+}
+
+test "two sensors on a ring need a third only if the start is unknown" {
+  ring = Network.new(6, even_links(nodes(6).map(node => (node, (node + 1) % 6))), nodes(6))
+  expect ring.place_more_sensors([5, 3], :known) == complete([3, 5])
+  expect ring.place_more_sensors([5, 3], :unknown) == complete([3, 5, 0])
+}
+
+test "a new pick is dropped once later ones do its work" {
+  links = even_links([(0, 1), (0, 2), (0, 3), (0, 4), (0, 5), (1, 2), (1, 3), (3, 6)])
+  network = Network.new(7, links, nodes(7))
+  expect network.place_sensors(:unknown) == complete([1, 4, 5, 6])
+  expect plain.picks(network, :unknown, [2]) == [2, 1, 4, 5, 6]
+  expect network.place_more_sensors([2], :unknown) == complete([2, 4, 5, 6])
+}
+
+test "a new sensor hears a node that the installed ones only tell apart" {
+  links = [
+    Link { from: 0, to: 1, time: 10, is_one_way: true },
+    Link { from: 0, to: 2, time: 20, is_one_way: true },
+  ]
+
+  expect Network.new(3, links, nodes(3)).place_more_sensors([2], :known) == complete([2, 1])
+}
+
+test "nodes that no site could hear earn no new sensor" {
+  expect row(6).place_more_sensors([3], :known)
+    == Placement { sensors: [3], is_complete: false, indistinguishable: [[4, 5]], unheard: [4, 5] }
+}
+
+test "an installed sensor that isn't at a site is refused, as a reading there is" {
+  expect row().place_more_sensors([0, 1], each(StartTime.all)) fails :not_a_site(1)
+  node = each(1, 9, 4, -1, Int.min_value(), Int.max_value())
+  expect row().place_more_sensors([node], :known) fails :not_a_site(refused) and refused == node
+  expect row().locate([Reading { site: node, arrival: :at(0) }], 0, none) fails :not_a_site(read_at)
+    and read_at == node
+}
+
+test "the lowest of several that aren't at sites is named, whatever their order" {
+  expect row().place_more_sensors([9, 0, 1], :known) fails :not_a_site(1)
+  expect row().place_more_sensors([1, 0, 9], :known) fails :not_a_site(1)
+}
+
+test "an installed sensor is kept even if the others do its work" {
+  expect row().place_more_sensors([3, 2, 0], each(StartTime.all)) == complete([0, 2, 3])
+
+  // The two new ones would do by themselves.
+  expect line(5, nodes(5)).place_more_sensors([2], :unknown) == complete([2, 0, 4])
+}
+
+test "with nothing installed, the placement is the one that starts from nothing" (
+  seed: u64,
+  scale: Scale,
+  start: StartTime,
+) {
+  network = scale.sample(seed).network()
+  expect network.place_more_sensors([], start) == network.place_sensors(start)
+}
+
+test "no new site is asked for when the installed sensors do all that the sites could" (
+  seed: u64,
+  scale: Scale,
+  start: StartTime,
+  installed_seed: u64,
+) {
+  network = scale.sample(seed).network()
+  earlier = network.place_more_sensors(some_sites(network, installed_seed), start)
+  expect network.place_more_sensors(earlier.sensors, start)
+    == Placement { ..earlier, sensors: earlier.sensors.sorted() }
+}
+
+fn expect_plain_answer(network: Network, installed: [Int], start: StartTime) {
+  sensors = plain.placed_sensors(network, start, installed)
+  indistinguishable = plain.look_alikes(network, network.sites, start)
+  unheard = plain.unheard(network, network.sites)
+  is_complete = indistinguishable.is_empty() and unheard.is_empty()
+  expect network.place_more_sensors(installed, start)
+    == Placement { sensors, is_complete, indistinguishable, unheard }
+}
+
+test "the placement is a plain search's, whatever the order and repeats of what's installed" (
+  seed: u64,
+  scale: Scale,
+  start: StartTime,
+  installed_seed: u64,
+) {
+  network = scale.sample(seed).network()
+  var rng = random.new(installed_seed), installed = some_sites(network, installed_seed)
+  installed.append(installed.filter(_ => rng.below(4) == 0))
+  rng.shuffle(edit installed)
+  expect_plain_answer(network, installed, start)
+}
+
+test "it's a plain search's in large networks with one-way links and several pieces" {
+  set_time_limit(120s)
+  network = large_sample(u64(each(0..4)), 80).network()
+  expect_plain_answer(network, network.sites.filter(site => site % 13 == 5), each(StartTime.all))
+}
