@@ -1,7 +1,7 @@
 // Rules about several calls together, in terms of the links and sites that the user supplied.
 import ./locating {
   Link, Network, Place, Reading, Route, StartTime, TravelTime, is_in_stretch, is_quickest, is_route,
-  may_be,
+  is_subset, may_be,
 }
 
 // Whether an event at this origin and start time could have given the reading, by these links.
@@ -207,6 +207,28 @@ pub spec fn reaches_any(links: [Link], origin: Int, nodes: [Int]) -> Bool {
   any node in nodes {
     any route: Route { is_route(links, route.hops, origin, node) }
   }
+}
+
+// With nothing installed, the placement is the one that starts from nothing.
+pub proof fn nothing_installed_changes_nothing(network: Network, start: StartTime) {
+  claim if network.place_sensors(start) returns placement {
+    if network.place_more_sensors([], start) returns more { more == placement }
+  }
+}
+
+// Neither the order of the installed sites nor their repeats change the placement.
+pub proof fn installed_order_is_ignored(
+  network: Network,
+  one: [Int],
+  other: [Int],
+  start: StartTime,
+) {
+  require is_subset(one, other), is_subset(other, one)
+  claim if network.place_more_sensors(one, start) returns placement {
+    if network.place_more_sensors(other, start) returns same { same == placement }
+  }
+
+  same_members_sorted(one.sorted().deduped(), other.sorted().deduped(), (a, b) => a < b)
 }
 
 // Exact readings from a placement's sensors leave two candidates only if it listed them together.

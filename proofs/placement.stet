@@ -95,6 +95,18 @@ proof fn all_sites_set_the_goal(network: Network, at_best: Signatures) {
   }
 }
 
+proof fn groups_are_look_alikes(network: Network, signatures: Signatures, groups: [List<Int>]) {
+  require network.are_true(signatures), signatures.has_groups(groups)
+  claim network.lists_look_alikes(signatures.sensors, signatures.start, groups)
+
+  // If there's a group, its first two nodes look alike.
+  prove if not groups.is_empty() {
+    groups[0].has(groups[0][0])
+      and groups[0].has(groups[0][1])
+      and network.look_alike(signatures.sensors, signatures.start, groups[0][1], groups[0][0])
+  }
+}
+
 proof fn unheard_nodes_are_listed(network: Network, signatures: Signatures) {
   require network.are_true(signatures)
   claim network.lists_unheard(signatures.sensors, signatures.unheard_nodes())
@@ -152,5 +164,31 @@ proof fn halves_are_needed(
   } by {
     prove others + (kept + kept_later).without(at)
       == others + kept + kept_later.without(at - kept.size)
+  }
+}
+
+// New sensors that are all needed are so in the whole list too, and there are none if the installed
+// ones do the whole job.
+proof fn added_sensors_are_needed(
+  network: Network,
+  installed: [Int],
+  added: [Int],
+  start: StartTime,
+) {
+  require network.are_all_needed(added, installed, start)
+  claim every at in installed.size..installed.size + added.size {
+    not network.do_whole_job((installed + added).without(at), start)
+  }
+
+  claim if network.do_whole_job(installed, start) { added.is_empty() }
+
+  prove every at in installed.size..installed.size + added.size {
+    not network.do_whole_job((installed + added).without(at), start)
+  } by {
+    prove (installed + added).without(at) == installed + added.without(at - installed.size)
+  }
+
+  if not added.is_empty() {
+    fewer_sensors_see_less(network, installed, installed + added.without(0), start)
   }
 }

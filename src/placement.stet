@@ -65,29 +65,71 @@ pub fn Network.place_sensors(self, start: StartTime) -> Placement {
   @fill_gaps([], start)
 }
 
+// Whether the placement is all that place_sensors claims, but its sensors begin with the installed
+// ones, and only those after them have to be needed and well picked.
+pub spec fn Network.builds_on(
+  self,
+  installed: [Int],
+  start: StartTime,
+  placement: Placement,
+) -> Bool {
+  sensors = placement.sensors
+  placement.is_complete
+      == (@all_differ(sensors, start) and every node in 0..@node_count { @is_heard(sensors, node) })
+    and @lists_look_alikes(@sites, start, placement.indistinguishable)
+    and @lists_unheard(@sites, placement.unheard)
+    and is_subset(sensors, @sites)
+    and @do_whole_job(sensors, start)
+    and installed.size <= sensors.size
+    and sensors[..installed.size] == installed
+    and (every at in installed.size..sensors.size { not @do_whole_job(sensors.without(at), start) })
+    and any picks: List<Int> {
+      @are_greedy_after(installed, picks, start) and is_subset(sensors[installed.size..], picks)
+    }
+}
+
 // Keeps all the installed sensors, and adds new ones until together they hear and tell apart all
 // the nodes that the permitted sites can. None of the new ones can be spared.
 pub fn Network.place_more_sensors(self, installed: [Int], start: StartTime) -> Placement
     fails Problem {
+  spec kept = installed.sorted().deduped()
+
+  claim succeeds == every sensor in installed { @is_site(sensor) }
+  claim if succeeds { @builds_on(kept, start, result) }
+
+  // No installed sensor is lost, and no site is asked for when they already do the whole job.
+  claim if succeeds { is_subset(installed, result.sensors) }
+  claim if succeeds and @do_whole_job(installed, start) { result.sensors == kept }
+
+  claim never panics except ["deep recursion"]
+  claim terminates
+
   var in_order = installed.sorted()
   in_order.dedup()
   @check_sensors(in_order)
+  proof fewer_sensors_see_less(self, installed, in_order, start)
   @fill_gaps(in_order, start)
 }
 
 // The installed sensors as they're given, and then the new picks that turn out to be needed.
 fn Network.fill_gaps(self, installed: [Int], start: StartTime) -> Placement {
   proved require is_subset(installed, @sites)
+  claim @builds_on(installed, start, result)
+  claim if @do_whole_job(installed, start) { result.sensors == installed }
+  claim never panics except ["deep recursion"]
+  claim terminates
 
   at_best = @signatures(@sites, start)
   indistinguishable = at_best.groups()
-  prove @lists_look_alikes(@sites, start, indistinguishable)
+  proof groups_are_look_alikes(self, at_best, indistinguishable)
   (goal, unheard) = (at_best.distinct_count(), at_best.unheard())
   proof all_sites_set_the_goal(self, at_best)
   proof unheard_nodes_are_listed(self, at_best)
   at_first = @signatures(installed, start)
   picks = @pick_sensors(at_first, goal, Tuning {})
-  sensors = installed + @without_redundant(picks, at_first, goal, unheard)
+  added = @without_redundant(picks, at_first, goal, unheard)
+  proof added_sensors_are_needed(self, installed, added, start)
+  sensors = installed + added
   proof enough_is_as_complete(self, sensors, start)
 
   // If the list isn't empty, its first node shows that the sensors miss one.
