@@ -35,6 +35,7 @@ demo/main.stet is a longer example, which follows the suggestions for extra read
 |-|-|
 | `Network.new(node_count, links, sites)` | A network. A link works both ways, unless it says `is_one_way: true`. |
 | `place_sensors(start)` | The `sensors`, whether the placement `is_complete`, the groups of nodes that are `indistinguishable` by any permitted sensors, and the nodes that are `unheard` at every permitted site. `start` says whether an event's start time will be `:known` or `:unknown`. |
+| `place_more_sensors(installed, start)` | The same four parts, for a network that has sensors at the `installed` sites already. See below. |
 | `look_alikes(sensors, start)` | The groups of nodes that sensors of your own choice can't tell apart. |
 | `locate(readings, tolerance, started_at)` | The `candidates`, and the `next` site to measure. If that's none, the unread sites can't help. `started_at` is the start time, or `none` if it's unknown. If the readings are travel times, pass 0. |
 | `locate_along_links(readings, tolerance, started_at)` | The same `candidates`, the `stretches` of links that fit too, and the `next` site to measure. See below. |
@@ -47,7 +48,36 @@ The other calls fail with a `Problem` for a node that doesn't exist, a sensor th
 - An event at an `unheard` node looks like no event at all, so that list says where you need a new site. Two or more such nodes are also a group in `indistinguishable`.
 - A reading of `:unreached` says that the signal never gets there. If a sensor is broken, or may still hear it, leave its reading out.
 - `locate` only looks at the nodes. If `locate_along_links` finds nothing either, some reading is outside the tolerance, or the travel times are wrong. Make the tolerance cover the error in both.
-- None of a placement's sensors can be spared, but a smaller set may exist.
+- None of the sensors that a placement chooses can be spared, but a smaller set may exist.
+
+## Build on the sensors that are already installed
+
+`place_more_sensors` keeps the sensors that you have, and adds new ones to fill the gaps. This is demo/installed.stet.
+
+```stet
+import local/locating { Link, Network }
+
+fn main() {
+  links = [
+    Link { from: 0, to: 1, time: 100 },
+    Link { from: 1, to: 2, time: 50 },
+    Link { from: 2, to: 3, time: 200 },
+  ]
+
+  network = Network.new(4, links, [0, 2, 3])
+
+  installed = [3]
+  placement = network.place_more_sensors(installed, :unknown)
+  Console.print("{placement.sensors} {placement.is_complete}")  // [3, 0] true
+
+  new_sites = placement.sensors.filter(site => not installed.has(site))
+  Console.print("New sites: {new_sites}")  // New sites: [0]
+}
+```
+
+- The installed sensors come first, in ascending order, and then the new ones in the order in which they were picked. You may give them in any order, and a site that's given twice counts once.
+- Every installed sensor is kept, even one that the others make redundant. If they already hear and tell apart all that the permitted sites could, no site is new.
+- An installed sensor has to be at a permitted site, or the call fails with `:not_a_site`.
 
 ## Locate a burst partway along a pipe
 
@@ -135,6 +165,8 @@ A network keeps 8 bytes for each pair of a node and a site, so 10,000 of each ta
 
 The time and memory that `locate_along_links` takes don't grow with the links' times. On that grid it takes 2 ms with 140 readings of one burst and a tight tolerance. With no readings, when every place fits, it takes 9 s, which is about six times as long as `locate`.
 
+`place_more_sensors` takes about as long as `place_sensors`, and less when the installed sensors do much of the job. With 25 installed, it takes 2.9 s on that grid and 27 s on that star.
+
 On each of the benchmark's shapes, placing sensors among twice the nodes takes up to about five times as long.
 
 ## What's proved
@@ -142,7 +174,7 @@ On each of the benchmark's shapes, placing sensors among twice the nodes takes u
 **The network**
 - It has exactly the links and sites that you gave. Each travel time is that of the quickest route along your links, and is none exactly when there's no route. That includes one-way links and links that take no time. Everything below is proved for those times.
 
-**Placing sensors**
+**Placing sensors from nothing**
 - A placement is called complete exactly when its sensors hear every node and give each a distinct signature.
 - If any permitted site could hear an event, one of the sensors hears it, whether or not the placement is complete. proved.stet says this of routes along your own links.
 - The sensors are at permitted sites, and tell apart every pair that all the sites together could. With any one of them gone, the rest would confuse two nodes that they told apart, or miss a node that they heard.
@@ -150,9 +182,16 @@ On each of the benchmark's shapes, placing sensors among twice the nodes takes u
 - `unheard` has exactly the nodes that no permitted site could hear, in ascending order.
 - Two nodes are listed together exactly when they'd look alike with a sensor at every permitted site. Each group has two or more real nodes in ascending order, no node is listed twice, and the groups are in the order of their first nodes. The same goes for `look_alikes` and the sensors that it's given.
 
+**Building on installed sensors**
+- The sensors begin with all the installed ones, in ascending order and once each.
+- What's said above of a placement holds for the installed and the new sensors together, with two changes. Only the new ones are sure to be needed, and their picks go on from the installed ones. proved.stet's rule about routes along your own links is only stated for `place_sensors`.
+- If the installed sensors already hear and tell apart all that the permitted sites could, there are no new ones.
+- With nothing installed, the placement is exactly that of `place_sensors`.
+- Neither the order of the installed sites nor their repeats change the placement.
+
 **Locating an event**
 - The true origin is never excluded when the readings are within the tolerance, and each candidate could have given all the readings. proved.stet says this of your own links, from `Network.new` through to `locate`. The candidates are in ascending order, with no repeats.
-- Exact readings from all of a placement's sensors leave two candidates only if it listed them together, so a complete one leaves no more than one. If it was made for a known start, you have to pass the start.
+- Exact readings from all the sensors that `place_sensors` chose leave two candidates only if it listed them together, so a complete one leaves no more than one. If it was made for a known start, you have to pass the start.
 - Any candidate that readings within the tolerance could leave is also left by the origin's exact travel times to the same sensors, at twice the tolerance. That's what the check above relies on.
 - A suggested site is a permitted one that has no reading yet. Its `pairs_told_apart` is exact, and no site is sure to tell apart more.
 - If no site is suggested, no readings from the unread sites could keep some candidates and rule out others.
@@ -168,13 +207,13 @@ On each of the benchmark's shapes, placing sensors among twice the nodes takes u
 - Every call ends, and none panics, unless `travel_time` is given something that isn't a node or a site, or `locate_along_links` finds more than 2^30 candidate nodes and ends of stretches, which would fill 40 GB.
 
 **Where the proofs stop**
-- They don't cover time or memory. Nor do they cover the stack in `place_sensors`, whose one recursion halves a list and so goes about 30 calls deep at most.
+- They don't cover time or memory. Nor do they cover the stack in placing sensors, whose one recursion halves a list and so goes about 30 calls deep at most.
 - A start time is an Int, so an event that began before the clock's first moment isn't considered.
 - A suggested site whose `pairs_told_apart` is 0 may turn out not to help. A second reading at a site is never suggested, though it may help.
 
 **Only tested**
 - Which site is suggested among those that are sure to tell apart equally many pairs, and that none is when each unread site would read the same for all the candidates.
-- Which redundant sensors are dropped when there's a choice, and the order of those that are kept.
+- Which redundant sensors are dropped when there's a choice, and the order of the new ones that are kept.
 - That the order of links, sites and readings changes neither of those.
 - That reordering links only renumbers their stretches, that turning a two-way link round only mirrors them, and that neither changes the suggestion.
 - That adding 1 to the tolerance covers an event between whole numbers.
@@ -182,5 +221,6 @@ On each of the benchmark's shapes, placing sensors among twice the nodes takes u
 - Which `Problem` a call fails with.
 - How long `place_sensors` takes. test/speed.sh limits that on nine shapes of network, with 4,000 nodes.
 - How long `locate_along_links` takes. The same script limits that on a grid of 10,000 nodes, with short links and with links that take billions.
+- How long `place_more_sensors` takes. slow/installed.sh, which you run by hand, limits it to twice the time of `place_sensors` on the nine shapes.
 
 The tests also compare the answers with slow and plain versions. They use generated networks of up to 30 nodes, with links of any time, a few of 80 sites, and readings and tolerances at the ends of their range. Stretches are compared with networks whose links are split by real nodes.
