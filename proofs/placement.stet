@@ -187,8 +187,4 @@ proof fn added_sensors_are_needed(
   } by {
     prove (installed + added).without(at) == installed + added.without(at - installed.size)
   }
-
-  if not added.is_empty() {
-    fewer_sensors_see_less(network, installed, installed + added.without(0), start)
-  }
 }
