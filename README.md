@@ -220,7 +220,7 @@ On each of the benchmark's shapes, placing sensors among twice the nodes takes u
 - The function `is_pinned_down` above, and that an origin fails it only if some readings really would leave another candidate.
 - Which `Problem` a call fails with.
 - How long `place_sensors` takes. test/speed.sh limits that on nine shapes of network, with 4,000 nodes.
-- How long `locate_along_links` takes. The same script limits that on a grid of 10,000 nodes, with short links and with links that take billions.
-- How long `place_more_sensors` takes. slow/installed.sh, which you run by hand, limits it to twice the time of `place_sensors` on the nine shapes.
+- How long `locate_along_links` takes. slow/bursts.sh, which you run by hand, limits that on a grid of 10,000 nodes, with short links and with links that take billions.
+- How long `place_more_sensors` takes. slow/installed.sh, also run by hand, limits it to twice the time of `place_sensors` on the nine shapes.
 
 The tests also compare the answers with slow and plain versions. They use generated networks of up to 30 nodes, with links of any time, a few of 80 sites, and readings and tolerances at the ends of their range. Stretches are compared with networks whose links are split by real nodes.

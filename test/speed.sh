@@ -1,8 +1,5 @@
 #!/bin/sh
-# Checks that placing sensors and locating bursts stay quick. They're built first, since tests aren't
-# optimized, and share one script so that they aren't timed side by side.
+# Checks that placing sensors stays quick. It's built first, since tests aren't optimized.
 set -e
 stet build bench/passes.stet -o tmp/passes
 tmp/passes
-stet build bench/bursts.stet -o tmp/bursts
-tmp/bursts
