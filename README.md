@@ -171,33 +171,35 @@ On each of the benchmark's shapes, placing sensors among twice the nodes takes u
 
 ## What's proved
 
+A node's *signature* is what the sensors would read, with no error, for an event there. With an unknown start, only the differences between their times count. Two nodes *look alike* if they have the same signature.
+
 **The network**
 - It has exactly the links and sites that you gave. Each travel time is that of the quickest route along your links, and is none exactly when there's no route. That includes one-way links and links that take no time. Everything below is proved for those times.
 
 **Placing sensors from nothing**
 - A placement is called complete exactly when its sensors hear every node and give each a distinct signature.
-- If any permitted site could hear an event, one of the sensors hears it, whether or not the placement is complete. proved.stet says this of routes along your own links.
+- If any permitted site could hear an event, one of the sensors hears it, whether or not the placement is complete.
 - The sensors are at permitted sites, and tell apart every pair that all the sites together could. With any one of them gone, the rest would confuse two nodes that they told apart, or miss a node that they heard.
-- They're taken from a sequence of picks in which each is the site that tells apart the most remaining pairs, or the best reference when none tells any apart (see NOTES.md). The lowest number wins a tie. Once no pairs remain, a pick is the lowest site that hears a node that's still unheard.
+- Each sensor was picked by a search that always takes the site that tells apart the most remaining pairs, and the lowest number in a tie. If no one site tells any apart, it takes the best site to measure the others' times against (see NOTES.md). Once no pairs remain, it takes the lowest site that hears a node that's still unheard.
 - `unheard` has exactly the nodes that no permitted site could hear, in ascending order.
 - Two nodes are listed together exactly when they'd look alike with a sensor at every permitted site. Each group has two or more real nodes in ascending order, no node is listed twice, and the groups are in the order of their first nodes. The same goes for `look_alikes` and the sensors that it's given.
 
 **Building on installed sensors**
 - The sensors begin with all the installed ones, in ascending order and once each.
-- What's said above of a placement holds for the installed and the new sensors together, with two changes. Only the new ones are sure to be needed, and their picks go on from the installed ones. proved.stet's rule about routes along your own links is only stated for `place_sensors`.
+- The rules for placing from nothing hold for the installed and the new sensors together, except that an installed one may be redundant, and the search starts with those already picked.
 - If the installed sensors already hear and tell apart all that the permitted sites could, there are no new ones.
 - With nothing installed, the placement is exactly that of `place_sensors`.
 - Neither the order of the installed sites nor their repeats change the placement.
 
 **Locating an event**
-- The true origin is never excluded when the readings are within the tolerance, and each candidate could have given all the readings. proved.stet says this of your own links, from `Network.new` through to `locate`. The candidates are in ascending order, with no repeats.
-- Exact readings from all the sensors that `place_sensors` chose leave two candidates only if it listed them together, so a complete one leaves no more than one. If it was made for a known start, you have to pass the start.
-- Any candidate that readings within the tolerance could leave is also left by the origin's exact travel times to the same sensors, at twice the tolerance. That's what the check above relies on.
+- If the event was at a node and the readings are within the tolerance, that node is a candidate. Each candidate could have given all the readings. The candidates are in ascending order, with no repeats.
+- **At a tolerance of 0**, readings from all the sensors that `place_sensors` chose leave two candidates only if it listed them together. So a complete placement leaves one at most. If it was made for a known start, you have to pass the start.
+- The tolerance check above misses no rival. If readings of an event at a node are within the tolerance and leave some candidate, so do that node's exact travel times to the same sensors, at twice the tolerance.
 - A suggested site is a permitted one that has no reading yet. Its `pairs_told_apart` is exact, and no site is sure to tell apart more.
 - If no site is suggested, no readings from the unread sites could keep some candidates and rule out others.
 
 **Locating along links**
-- A position is in a stretch exactly when an event there could have given all the readings, so the true one is never left out when they're within the tolerance. proved.stet says this of routes along your own links, from `Network.new` through to `locate_along_links`.
+- A whole-number position is in a stretch exactly when an event there could have given all the readings. So the true position is never left out when they're within the tolerance.
 - The stretches are in order, each is on a real link and between its ends, and no two on one link touch.
 - The candidate nodes are the same as `locate`'s.
 - What's said above of a suggestion, or the lack of one, holds with the candidate nodes and the ends of the stretches as the candidates.
@@ -207,7 +209,9 @@ On each of the benchmark's shapes, placing sensors among twice the nodes takes u
 - Every call ends, and none panics, unless `travel_time` is given something that isn't a node or a site, or `locate_along_links` finds more than 2^30 candidate nodes and ends of stretches, which would fill 40 GB.
 
 **Where the proofs stop**
-- They don't cover time or memory. Nor do they cover the stack in placing sensors, whose one recursion halves a list and so goes about 30 calls deep at most.
+- "Complete" is about nodes and exact times. At a tolerance above 0, even exact readings may leave several candidates.
+- For an event partway along a link, `locate` may give a single wrong node. Use `locate_along_links` if that can happen.
+- The proofs don't cover time or memory. Nor do they cover the stack in placing sensors, whose one recursion halves a list and so goes about 30 calls deep at most.
 - A start time is an Int, so an event that began before the clock's first moment isn't considered.
 - A suggested site whose `pairs_told_apart` is 0 may turn out not to help. A second reading at a site is never suggested, though it may help.
 
