@@ -1,18 +1,12 @@
 // Building on the sensors that are already installed.
 import random
-import ../locating { Link, Network, Placement, Reading, StartTime }
+import ../locating { Network, Placement, Reading, StartTime }
 import ./plain
-import ./samples { Scale, even_links, large_sample, line, nodes, some_sites }
+import ./samples { Scale, even_links, fork, large_sample, line, nodes, row, some_sites }
 
-// README.md's four nodes. Any others have no links and aren't sites.
-fn row(node_count: Size = 4) -> Network {
-  links = [
-    Link { from: 0, to: 1, time: 100 },
-    Link { from: 1, to: 2, time: 50 },
-    Link { from: 2, to: 3, time: 200 },
-  ]
-
-  Network.new(node_count, links, [0, 2, 3])
+// Node 0 has a link to each of the other four.
+fn star() -> Network {
+  Network.new(5, even_links([(0, 1), (0, 2), (0, 3), (0, 4)]), nodes(5))
 }
 
 fn complete(sensors: [Int]) -> Placement {
@@ -31,10 +25,9 @@ test "an installed sensor does the job of the one that would have been picked" {
 }
 
 test "each installed leaf of a star saves a new one" {
-  star = Network.new(5, even_links([(0, 1), (0, 2), (0, 3), (0, 4)]), nodes(5))
-  expect star.place_sensors(:known) == complete([1, 2, 3])
-  expect star.place_more_sensors([4], :known) == complete([4, 1, 2])
-  expect star.place_more_sensors([4, 3], :known) == complete([3, 4, 1])
+  expect star().place_sensors(:known) == complete([1, 2, 3])
+  expect star().place_more_sensors([4], :known) == complete([4, 1, 2])
+  expect star().place_more_sensors([4, 3], :known) == complete([3, 4, 1])
 }
 
 test "two sensors on a ring need a third only if the start is unknown" {
@@ -43,7 +36,7 @@ test "two sensors on a ring need a third only if the start is unknown" {
   expect ring.place_more_sensors([5, 3], :unknown) == complete([3, 5, 0])
 }
 
-test "a new pick is dropped once later ones do its work" {
+test "a redundant new pick is dropped before an installed sensor is weighed" {
   links = even_links([(0, 1), (0, 2), (0, 3), (0, 4), (0, 5), (1, 2), (1, 3), (3, 6)])
   network = Network.new(7, links, nodes(7))
   expect network.place_sensors(:unknown) == complete([1, 4, 5, 6])
@@ -52,12 +45,11 @@ test "a new pick is dropped once later ones do its work" {
 }
 
 test "a new sensor hears a node that the installed ones only tell apart" {
-  links = [
-    Link { from: 0, to: 1, time: 10, is_one_way: true },
-    Link { from: 0, to: 2, time: 20, is_one_way: true },
-  ]
+  expect fork().place_more_sensors([2], :known) == complete([2, 1])
+}
 
-  expect Network.new(3, links, nodes(3)).place_more_sensors([2], :known) == complete([2, 1])
+test "an installed sensor stays if nothing else hears one of its nodes" {
+  expect fork().place_more_sensors([0, 1, 2], :known) == complete([1, 2])
 }
 
 test "nodes that no site could hear earn no new sensor" {
@@ -78,11 +70,17 @@ test "the lowest of several that aren't at sites is named, whatever their order"
   expect row().place_more_sensors([1, 0, 9], :known) fails :not_a_site(1)
 }
 
-test "an installed sensor is kept even if the others do its work" {
-  expect row().place_more_sensors([3, 2, 0], each(StartTime.all)) == complete([0, 2, 3])
+test "an installed sensor is left out if the new ones do its work" {
+  expect row().place_more_sensors([2], :unknown) == complete([0, 3])
+  expect line(5, nodes(5)).place_more_sensors([2], :unknown) == complete([0, 4])
+  expect star().place_more_sensors([0, 4], :known) == complete([4, 1, 2])
+}
 
-  // The two new ones would do by themselves.
-  expect line(5, nodes(5)).place_more_sensors([2], :unknown) == complete([2, 0, 4])
+test "installed sensors that do each other's work are left out, lowest first" {
+  expect row().place_more_sensors([3, 2, 0], :unknown) == complete([0, 3])
+  expect row().place_more_sensors([3, 2, 0], :known) == complete([3])
+  expect row().place_more_sensors([0, 3], :known) == complete([3])
+  expect star().place_more_sensors(nodes(5), :known) == complete([2, 3, 4])
 }
 
 test "with nothing installed, the placement is the one that starts from nothing" (

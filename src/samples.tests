@@ -14,6 +14,27 @@ pub fn line(count: Size, sites: [Int]) -> Network {
   Network.new(count, even_links(List.filled_by(count - 1, node => (node, node + 1))), sites)
 }
 
+// README.md's four nodes. Any others have no links and aren't sites.
+pub fn row(node_count: Size = 4) -> Network {
+  links = [
+    Link { from: 0, to: 1, time: 100 },
+    Link { from: 1, to: 2, time: 50 },
+    Link { from: 2, to: 3, time: 200 },
+  ]
+
+  Network.new(node_count, links, [0, 2, 3])
+}
+
+// One-way links from node 0 to each of the other two.
+pub fn fork() -> Network {
+  links = [
+    Link { from: 0, to: 1, time: 10, is_one_way: true },
+    Link { from: 0, to: 2, time: 20, is_one_way: true },
+  ]
+
+  Network.new(3, links, nodes(3))
+}
+
 pub data Sample { node_count: Size, links: List<Link>, sites: List<Int> }
 
 // A small network. Its times are short so that they often tie, and it may be in several pieces.
