@@ -104,6 +104,21 @@ test "no new site is asked for when the installed sensors do all that the sites 
     == Placement { ..earlier, sensors: earlier.sensors.sorted() }
 }
 
+test "no sensor can be spared, whether it's new or installed" (
+  seed: u64,
+  scale: Scale,
+  start: StartTime,
+  installed_seed: u64,
+) {
+  network = scale.sample(seed).network()
+  sensors = network.place_more_sensors(some_sites(network, installed_seed), start).sensors
+  for spared in sensors {
+    rest = sensors.filter(sensor => sensor != spared)
+    expect plain.look_alikes(network, rest, start) != plain.look_alikes(network, sensors, start)
+      or plain.unheard(network, rest) != plain.unheard(network, sensors)
+  }
+}
+
 fn expect_plain_answer(network: Network, installed: [Int], start: StartTime) {
   sensors = plain.placed_sensors(network, start, installed)
   indistinguishable = plain.look_alikes(network, network.sites, start)

@@ -65,8 +65,8 @@ pub fn Network.place_sensors(self, start: StartTime) -> Placement {
   @fill_gaps([], start)
 }
 
-// Whether the placement is all that place_sensors claims, but its sensors begin with the installed
-// ones, and only those after them have to be needed and well picked.
+// Whether the placement is all that place_sensors claims, but the search went on from the installed
+// sensors. Those that are kept come first.
 pub spec fn Network.builds_on(
   self,
   installed: [Int],
@@ -80,11 +80,19 @@ pub spec fn Network.builds_on(
     and @lists_unheard(@sites, placement.unheard)
     and is_subset(sensors, @sites)
     and @do_whole_job(sensors, start)
-    and installed.size <= sensors.size
-    and sensors[..installed.size] == installed
-    and (every at in installed.size..sensors.size { not @do_whole_job(sensors.without(at), start) })
+    and (every at in 0..sensors.size { not @do_whole_job(sensors.without(at), start) })
+    and any count in 0..=sensors.size {
+      is_subset(sensors[..count], installed)
+        and are_ascending_nodes(sensors[..count], @node_count)
+        and @fill_only_gaps(installed, sensors[count..], start)
+    }
+}
+
+// Whether each new sensor was the best pick, and would be needed even with every installed one.
+pub spec fn Network.fill_only_gaps(self, installed: [Int], added: [Int], start: StartTime) -> Bool {
+  (every at in 0..added.size { not @do_whole_job(installed + added.without(at), start) })
     and any picks: List<Int> {
-      @are_greedy_after(installed, picks, start) and is_subset(sensors[installed.size..], picks)
+      @are_greedy_after(installed, picks, start) and is_subset(added, picks)
     }
 }
 
@@ -92,14 +100,11 @@ pub spec fn Network.builds_on(
 // the nodes that the permitted sites can. None of the new ones can be spared.
 pub fn Network.place_more_sensors(self, installed: [Int], start: StartTime) -> Placement
     fails Problem {
-  spec kept = installed.sorted().deduped()
-
   claim succeeds == every sensor in installed { @is_site(sensor) }
-  claim if succeeds { @builds_on(kept, start, result) }
+  claim if succeeds { @builds_on(installed.sorted().deduped(), start, result) }
 
-  // No installed sensor is lost, and no site is asked for when they already do the whole job.
-  claim if succeeds { is_subset(installed, result.sensors) }
-  claim if succeeds and @do_whole_job(installed, start) { result.sensors == kept }
+  // No site is asked for when the installed sensors already do the whole job.
+  claim if succeeds and @do_whole_job(installed, start) { is_subset(result.sensors, installed) }
 
   claim never panics except ["deep recursion"]
   claim terminates
@@ -113,9 +118,9 @@ pub fn Network.place_more_sensors(self, installed: [Int], start: StartTime) -> P
 
 // The installed sensors as they're given, and then the new picks that turn out to be needed.
 fn Network.fill_gaps(self, installed: [Int], start: StartTime) -> Placement {
-  proved require is_subset(installed, @sites)
+  proved require is_subset(installed, @sites), are_ascending_nodes(installed, @node_count)
   claim @builds_on(installed, start, result)
-  claim if @do_whole_job(installed, start) { result.sensors == installed }
+  claim if @do_whole_job(installed, start) { is_subset(result.sensors, installed) }
   claim never panics except ["deep recursion"]
   claim terminates
 

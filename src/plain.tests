@@ -59,8 +59,8 @@ fn greedy_picks(network: Network, start: StartTime, installed: [Int]) -> List<In
 pub fn placed_sensors(network: Network, start: StartTime, installed: [Int] = []) -> List<Int> {
   picked = picks(network, start, installed)
   var sensors = copy picked
-  for sensor in picked {
-    if installed.has(sensor) { continue }
+  new_picks = picked.filter(sensor => not installed.has(sensor))
+  for sensor in new_picks + installed.sorted() {
     rest = sensors.filter(other => other != sensor)
     if look_alikes(network, rest, start) == look_alikes(network, sensors, start)
         and unheard(network, rest) == unheard(network, sensors) {
