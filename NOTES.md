@@ -7,7 +7,7 @@
 4. Nodes that no permitted sensors could tell apart are listed together, and no others are. Those that no permitted site could hear are listed as unheard, and no others are.
 5. A placement's sensors are at permitted sites, and tell apart every pair that all the sites together could.
 6. If any permitted site could hear an event, one of a placement's sensors hears it.
-7. No chosen sensor is redundant: with any one gone, the rest would confuse two nodes that they told apart, or miss a node that they heard. An installed sensor isn't chosen, and is kept even if it's redundant.
+7. No sensor in a placement is redundant, whether it's new or installed: with any one gone, the rest would confuse two nodes that they told apart, or miss a node that they heard.
 8. No other site is sure to tell apart more pairs of candidates than the one that's suggested. When looking along the links, the candidates are the candidate nodes and the first and last positions of each stretch.
 9. Each stretch is as long as it can be, so two on one link never touch. They're in order of link, and then of position.
 10. With nothing installed, building on the installed sensors gives exactly the placement that starts from nothing.
@@ -30,6 +30,6 @@
 - Among sites that are sure to tell apart equally many pairs, the one where the candidates' readings differ most is suggested.
 - Between equally good sites, the one with the lowest number wins.
 - Once no more pairs can be told apart, if a node that a permitted site could hear is still unheard, the lowest-numbered site that hears it is picked too.
-- Redundant new picks are then dropped in the order in which they were picked.
+- Redundant new picks are then dropped in the order in which they were picked, while every installed sensor still counts.
 - A site may have several readings, and a candidate has to fit them all.
 - An event starts at a time that's an Int, so one that began before the lowest Int isn't considered. When sites are compared, an arrival that would be past the end of that range counts like any other.

@@ -48,11 +48,11 @@ The other calls fail with a `Problem` for a node that doesn't exist, a sensor th
 - An event at an `unheard` node looks like no event at all, so that list says where you need a new site. Two or more such nodes are also a group in `indistinguishable`.
 - A reading of `:unreached` says that the signal never gets there. If a sensor is broken, or may still hear it, leave its reading out.
 - `locate` only looks at the nodes. If `locate_along_links` finds nothing either, some reading is outside the tolerance, or the travel times are wrong. Make the tolerance cover the error in both.
-- None of the sensors that a placement chooses can be spared, but a smaller set may exist.
+- None of a placement's sensors can be spared, but a smaller set may exist.
 
 ## Build on the sensors that are already installed
 
-`place_more_sensors` keeps the sensors that you have, and adds new ones to fill the gaps. This is demo/installed.stet.
+`place_more_sensors` adds new sensors to fill the gaps between those that you have, and leaves out any of yours that can then be spared. This is demo/installed.stet.
 
 ```stet
 import local/locating { Link, Network }
@@ -66,17 +66,21 @@ fn main() {
 
   network = Network.new(4, links, [0, 2, 3])
 
-  installed = [3]
+  installed = [2, 3]
   placement = network.place_more_sensors(installed, :unknown)
   Console.print("{placement.sensors} {placement.is_complete}")  // [3, 0] true
 
   new_sites = placement.sensors.filter(site => not installed.has(site))
   Console.print("New sites: {new_sites}")  // New sites: [0]
+
+  left_out = installed.filter(site => not placement.sensors.has(site))
+  Console.print("Left out: {left_out}")  // Left out: [2]
 }
 ```
 
-- The installed sensors come first, in ascending order, and then the new ones in the order in which they were picked. You may give them in any order, and a site that's given twice counts once.
-- Every installed sensor is kept, even one that the others make redundant. If they already hear and tell apart all that the permitted sites could, no site is new.
+- The installed sensors that are kept come first, in ascending order, and then the new ones in the order in which they were picked. You may give them in any order, and a site that's given twice counts once.
+- Redundant new picks are dropped first. Then the installed sensors are taken in ascending order, and each is left out if those still kept make it redundant. One that's left out could be moved to a new site, but redundancy goes by exact times, so run the tolerance check below before you take it away.
+- If the installed sensors already hear and tell apart all that the permitted sites could, no site is new.
 - An installed sensor has to be at a permitted site, or the call fails with `:not_a_site`.
 
 ## Locate a burst partway along a pipe
@@ -185,8 +189,9 @@ A node's *signature* is what the sensors would read, with no error, for an event
 - Two nodes are listed together exactly when they'd look alike with a sensor at every permitted site. Each group has two or more real nodes in ascending order, no node is listed twice, and the groups are in the order of their first nodes. The same goes for `look_alikes` and the sensors that it's given.
 
 **Building on installed sensors**
-- The sensors begin with all the installed ones, in ascending order and once each.
-- The rules for placing from nothing hold for the installed and the new sensors together, except that an installed one may be redundant, and the search starts with those already picked.
+- The sensors begin with the installed ones that are kept, in ascending order and once each.
+- All the rules for placing from nothing hold for the kept and the new sensors together, so none of either kind can be spared. The search starts with all the installed ones already picked.
+- Each new sensor would be needed even if every installed one were kept.
 - If the installed sensors already hear and tell apart all that the permitted sites could, there are no new ones.
 - With nothing installed, the placement is exactly that of `place_sensors`.
 - Neither the order of the installed sites nor their repeats change the placement.

@@ -10,10 +10,13 @@ fn main() {
 
   network = Network.new(4, links, [0, 2, 3])
 
-  installed = [3]
+  installed = [2, 3]
   placement = network.place_more_sensors(installed, :unknown)
   Console.print("{placement.sensors} {placement.is_complete}")  // [3, 0] true
 
   new_sites = placement.sensors.filter(site => not installed.has(site))
   Console.print("New sites: {new_sites}")  // New sites: [0]
+
+  left_out = installed.filter(site => not placement.sensors.has(site))
+  Console.print("Left out: {left_out}")  // Left out: [2]
 }

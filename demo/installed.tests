@@ -4,5 +4,5 @@ test "the example prints what README.md says" {
   var stdout = FakeStdout.new()
   code = with Console = edit stdout, Log = FakeLog.new() { main() }
   expect code == 0
-  expect stdout.out.utf8_lossy().lines() == ["[3, 0] true", "New sites: [0]"]
+  expect stdout.out.utf8_lossy().lines() == ["[3, 0] true", "New sites: [0]", "Left out: [2]"]
 }

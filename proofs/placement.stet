@@ -167,24 +167,41 @@ proof fn halves_are_needed(
   }
 }
 
-// New sensors that are all needed are so in the whole list too, and there are none if the installed
-// ones do the whole job.
-proof fn added_sensors_are_needed(
+// A new sensor that was needed beside all the installed ones is still needed beside those that are
+// kept. There's no new one if the installed ones do the whole job.
+proof fn kept_and_added_are_needed(
   network: Network,
   installed: [Int],
+  kept: [Int],
   added: [Int],
   start: StartTime,
 ) {
   require network.are_all_needed(added, installed, start)
-  claim every at in installed.size..installed.size + added.size {
-    not network.do_whole_job((installed + added).without(at), start)
+  require network.are_all_needed(kept, added, start), is_subset(kept, installed)
+  require network.do_whole_job(added + kept, start)
+  claim network.do_whole_job(kept + added, start)
+  claim every at in 0..kept.size + added.size {
+    not network.do_whole_job((kept + added).without(at), start)
   }
 
   claim if network.do_whole_job(installed, start) { added.is_empty() }
 
-  prove every at in installed.size..installed.size + added.size {
-    not network.do_whole_job((installed + added).without(at), start)
+  fewer_sensors_see_less(network, added + kept, kept + added, start)
+  prove every at in 0..kept.size {
+    not network.do_whole_job((kept + added).without(at), start)
   } by {
-    prove (installed + added).without(at) == installed + added.without(at - installed.size)
+    fewer_sensors_see_less(network, (kept + added).without(at), added + kept.without(at), start)
+  }
+
+  prove every at in kept.size..kept.size + added.size {
+    not network.do_whole_job((kept + added).without(at), start)
+  } by {
+    prove (kept + added).without(at) == kept + added.without(at - kept.size)
+    fewer_sensors_see_less(
+      network,
+      kept + added.without(at - kept.size),
+      installed + added.without(at - kept.size),
+      start,
+    )
   }
 }

@@ -3,8 +3,8 @@
 part of locating
 
 pub data Placement {
-  // Any installed ones in ascending order, and then the new ones in the order in which they were
-  // picked.
+  // Any installed ones that are still needed, in ascending order, and then the new ones in the
+  // order in which they were picked.
   sensors: List<Int>,
   // Whether these sensors hear every node, and give each a distinct signature.
   is_complete: Bool,
@@ -96,8 +96,8 @@ pub spec fn Network.fill_only_gaps(self, installed: [Int], added: [Int], start: 
     }
 }
 
-// Keeps all the installed sensors, and adds new ones until together they hear and tell apart all
-// the nodes that the permitted sites can. None of the new ones can be spared.
+// Adds new sensors to the installed ones until together they hear and tell apart all the nodes that
+// the permitted sites can. Then it leaves out any that can be spared, the new ones first.
 pub fn Network.place_more_sensors(self, installed: [Int], start: StartTime) -> Placement
     fails Problem {
   claim succeeds == every sensor in installed { @is_site(sensor) }
@@ -116,7 +116,7 @@ pub fn Network.place_more_sensors(self, installed: [Int], start: StartTime) -> P
   @fill_gaps(in_order, start)
 }
 
-// The installed sensors as they're given, and then the new picks that turn out to be needed.
+// The installed sensors and then the new picks, but only those that turn out to be needed.
 fn Network.fill_gaps(self, installed: [Int], start: StartTime) -> Placement {
   proved require is_subset(installed, @sites), are_ascending_nodes(installed, @node_count)
   claim @builds_on(installed, start, result)
@@ -133,8 +133,17 @@ fn Network.fill_gaps(self, installed: [Int], start: StartTime) -> Placement {
   at_first = @signatures(installed, start)
   picks = @pick_sensors(at_first, goal, Tuning {})
   added = @without_redundant(picks, at_first, goal, unheard)
-  proof added_sensors_are_needed(self, installed, added, start)
-  sensors = installed + added
+
+  // With nothing installed, the new sensors' signatures aren't worth working out.
+  kept = if installed.is_empty() {
+    List<Int>()
+  } else {
+    @without_redundant(installed, @signatures(added, start), goal, unheard)
+  }
+
+  proof kept_and_added_are_needed(self, installed, kept, added, start)
+  prove (kept + added)[..kept.size] == kept and (kept + added)[kept.size..] == added
+  sensors = kept + added
   proof enough_is_as_complete(self, sensors, start)
 
   // If the list isn't empty, its first node shows that the sensors miss one.
@@ -158,6 +167,7 @@ fn Network.without_redundant(
   proved require @do_whole_job(others.sensors + sensors, others.start)
   claim is_subset(result, sensors) and @do_whole_job(others.sensors + result, others.start)
   claim @are_all_needed(result, others.sensors, others.start)
+  claim if are_ascending_nodes(sensors, @node_count) { are_ascending_nodes(result, @node_count) }
   decreases sensors.size
 
   proof same_nodes_are_unheard(self, others, unheard)
