@@ -198,7 +198,7 @@ A node's *signature* is what the sensors would read, with no error, for an event
 
 **Locating an event**
 - If the event was at a node and the readings are within the tolerance, that node is a candidate. Each candidate could have given all the readings. The candidates are in ascending order, with no repeats.
-- **At a tolerance of 0**, readings from all the sensors that `place_sensors` chose leave two candidates only if it listed them together. So a complete placement leaves one at most. If it was made for a known start, you have to pass the start.
+- **At a tolerance of 0**, readings from all of a placement's sensors leave two candidates only if it listed them together. So a complete placement leaves one at most. That goes for both ways to place them. If it was made for a known start, you have to pass the start.
 - The tolerance check above misses no rival. If readings of an event at a node are within the tolerance and leave some candidate, so do that node's exact travel times to the same sensors, at twice the tolerance.
 - A suggested site is a permitted one that has no reading yet. Its `pairs_told_apart` is exact, and no site is sure to tell apart more.
 - If no site is suggested, no readings from the unread sites could keep some candidates and rule out others.

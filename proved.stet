@@ -1,7 +1,7 @@
 // Rules about several calls together, in terms of the links and sites that the user supplied.
 import ./locating {
-  Link, Network, Place, Reading, Route, StartTime, TravelTime, is_in_stretch, is_quickest, is_route,
-  is_subset, may_be,
+  Link, Network, Place, Placement, Reading, Route, StartTime, TravelTime, is_in_stretch,
+  is_quickest, is_route, is_subset, may_be,
 }
 
 // Whether an event at this origin and start time could have given the reading, by these links.
@@ -171,30 +171,60 @@ pub proof fn sure_pair_is_told_apart(
     and network.is_candidate(readings + [extra], tolerance, started_at, b))
 }
 
-// An event is missed only if none of the user's sites could have heard it, and never if the
-// placement is complete.
+// Whether the sensors miss an event here only if none of the user's sites could have heard it, and
+// never if the placement is complete.
+pub spec fn is_not_missed(links: [Link], sites: [Int], placement: Placement, origin: Int) -> Bool {
+  if placement.is_complete or reaches_any(links, origin, sites) {
+    reaches_any(links, origin, placement.sensors)
+  }
+}
+
 pub proof fn no_event_is_missed(
   node_count: Size,
   links: [Link],
   sites: [Int],
+  installed: [Int],
   start: StartTime,
   origin: Int,
 ) {
   require 0 <= origin < node_count
   claim if Network.new(node_count, links, sites) returns network {
     if network.place_sensors(start) returns placement {
-      if placement.is_complete or reaches_any(links, origin, sites) {
-        reaches_any(links, origin, placement.sensors)
-      }
+      is_not_missed(links, sites, placement, origin)
+    }
+  }
+
+  claim if Network.new(node_count, links, sites) returns network {
+    if network.place_more_sensors(installed, start) returns placement {
+      is_not_missed(links, sites, placement, origin)
     }
   }
 
   if Network.new(node_count, links, sites) returns network {
     if network.place_sensors(start) returns placement {
-      heard_means_a_route(network, links, origin, network.sites)
-      heard_means_a_route(network, links, origin, placement.sensors)
+      hearing_enough_misses_nothing(network, links, sites, placement, origin)
+    }
+
+    if network.place_more_sensors(installed, start) returns placement {
+      hearing_enough_misses_nothing(network, links, sites, placement, origin)
     }
   }
+}
+
+proof fn hearing_enough_misses_nothing(
+  network: Network,
+  links: [Link],
+  sites: [Int],
+  placement: Placement,
+  origin: Int,
+) {
+  require 0 <= origin < network.node_count, network.is_built_from(network.node_count, links, sites)
+  require is_subset(placement.sensors, network.sites), network.hear_enough(placement.sensors)
+  require if placement.is_complete { network.is_heard(placement.sensors, origin) }
+  claim is_not_missed(links, sites, placement, origin)
+
+  heard_means_a_route(network, links, origin, network.sites)
+  heard_means_a_route(network, links, origin, placement.sensors)
 }
 
 proof fn heard_means_a_route(network: Network, links: [Link], origin: Int, sensors: [Int]) {
@@ -231,10 +261,29 @@ pub proof fn installed_order_is_ignored(
   same_members_sorted(one.sorted().deduped(), other.sorted().deduped(), (a, b) => a < b)
 }
 
-// Exact readings from a placement's sensors leave two candidates only if it listed them together.
-// So if it's complete, they leave no more than one.
+// Whether readings from all of a placement's sensors left both nodes as candidates only if it
+// listed them together. So if it's complete, they leave no more than one.
+pub spec fn only_listed_rivals_remain(
+  placement: Placement,
+  readings: [Reading],
+  candidates: [Int],
+  a: Int,
+  b: Int,
+) -> Bool {
+  if (every sensor in placement.sensors {
+    any reading in readings { reading.site == sensor }
+  })
+      and candidates.has(a)
+      and candidates.has(b) {
+    not placement.is_complete
+      and any group in placement.indistinguishable { group.has(a) and group.has(b) }
+  }
+}
+
+// That holds of exact readings, whether or not the placement built on installed sensors.
 pub proof fn placement_finds_the_origin(
   network: Network,
+  installed: [Int],
   start: StartTime,
   readings: [Reading],
   started_at: Int?,
@@ -245,18 +294,21 @@ pub proof fn placement_finds_the_origin(
   require b < a
   claim if network.place_sensors(start) returns placement {
     if network.locate(readings, 0, started_at) returns location {
-      if (every sensor in placement.sensors {
-        any reading in readings { reading.site == sensor }
-      })
-          and location.candidates.has(a)
-          and location.candidates.has(b) {
-        not placement.is_complete
-          and any group in placement.indistinguishable { group.has(a) and group.has(b) }
-      }
+      only_listed_rivals_remain(placement, readings, location.candidates, a, b)
+    }
+  }
+
+  claim if network.place_more_sensors(installed, start) returns placement {
+    if network.locate(readings, 0, started_at) returns location {
+      only_listed_rivals_remain(placement, readings, location.candidates, a, b)
     }
   }
 
   if network.place_sensors(start) returns placement {
+    exact_candidates_look_alike(network, placement.sensors, start, readings, started_at, a, b)
+  }
+
+  if network.place_more_sensors(installed, start) returns placement {
     exact_candidates_look_alike(network, placement.sensors, start, readings, started_at, a, b)
   }
 }
