@@ -1,16 +1,12 @@
 // Checks that looking along the links of a grid of 10,000 nodes stays quick, however long they are.
 import locating { Link, Network, Reading }
+import ./limits { check }
 import ./shapes { Shape }
 
 const node_count = 10_000
 
 // The links take up to 100, so this makes them take up to 4 billion.
 const long_scale = 40_000_000
-
-fn check(what: Str, took: Duration, limit: Duration) -> Bool {
-  Console.print("{what}: {took} of {limit}, {if took <= limit { "ok" } else { "TOO SLOW" }}")
-  took <= limit
-}
 
 // A burst is halfway along a link in the middle of the grid, and this many sites hear it.
 fn finds_burst_quickly(network: Network, reading_count: Size, tolerance: Int) -> Bool {

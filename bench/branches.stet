@@ -1,0 +1,51 @@
+// Checks that on mains with many branches, neither longer branches nor an installed sensor make
+// placing take more than twice as long.
+import locating { Network, StartTime }
+import ./limits { check }
+import ./mains { ring_main, town }
+
+type Timed { sensors: List<Int>, took: Duration }
+
+fn place(network: Network, start: StartTime, installed: [Int] = []) -> Timed {
+  began = Clock.monotonic()
+  placement = network.place_more_sensors(installed, start)
+  if not placement.is_complete { panic("the placement isn't complete") }
+  Timed { sensors: placement.sensors, took: Clock.monotonic() - began }
+}
+
+fn expect_sensors(placed: Timed, sensors: [Int]) {
+  if placed.sensors == sensors { return }
+  Log.line("placed {placed.sensors}")
+  panic("the sensors have changed")
+}
+
+// One node in each of this many branches of 20.
+fn every_20th(first: Int, count: Size) -> List<Int> { List.filled_by(count, at => first + 20 * at) }
+
+fn ring_main_keeps_up() -> Bool {
+  usual = place(ring_main(3000, 200, 10), :known)
+  placed = place(ring_main(3000, 100, 20), :known)
+  expect_sensors(placed, [1500] + every_20th(3000, 25) + [1] + every_20th(3500, 74))
+  check("ring main", placed.took, usual.took * 2)
+}
+
+fn town_keeps_up() -> Bool {
+  usual = place(town(50, 10), :unknown)
+  placed = place(town(50, 20), :unknown)
+  expect_sensors(placed, every_20th(2519, 125) + [0, 2499, 49])
+  check("town", placed.took, usual.took * 2)
+}
+
+fn village_keeps_up() -> Bool {
+  network = town(50, 20, village_size: 50)
+  usual = place(network, :unknown)
+  placed = place(network, :unknown, [5049])
+  expect_sensors(placed, [5049, 5000] + every_20th(2519, 125) + [0, 2499, 49])
+  if usual.sensors.sorted() != placed.sensors.sorted() { panic("the two placements differ") }
+  check("town with a sensor in its village", placed.took, usual.took * 2)
+}
+
+fn main() -> u8 {
+  verdicts = [ring_main_keeps_up(), town_keeps_up(), village_keeps_up()]
+  if verdicts.has(false) { 1 } else { 0 }
+}
