@@ -1,5 +1,5 @@
 // Checks that on mains with many branches, neither longer branches nor an installed sensor make
-// placing take more than twice as long.
+// placing take more than twice as long. It's given the number of nodes to try them with.
 import locating { Network, StartTime }
 import ./limits { check }
 import ./mains { ring_main, town }
@@ -45,7 +45,39 @@ fn village_keeps_up() -> Bool {
   check("town with a sensor in its village", placed.took, usual.took * 2)
 }
 
+type Main = ring_main | town | town_with_village
+
+fn Main.network(self, node_count: Size, length: Size) -> Network {
+  match self {
+    :ring_main => ring_main(node_count * 3 / 10, node_count * 7 / 10 / length, length)
+    :town => town((node_count / 2).isqrt(), length)
+    :town_with_village => town((node_count / 2).isqrt(), length, village_size: 50)
+  }
+}
+
+// Each is compared with branches of 10, and then with the same network's last node installed.
+fn Main.keeps_up_at_every_length(self, node_count: Size) -> Bool {
+  start: StartTime = if self is :ring_main { :known } else { :unknown }
+  usual = place(@network(node_count, 10), start)
+  var verdicts = List<Bool>()
+  for length in [6, 17, 20, 35, 70, 150, node_count / 14] {
+    network = @network(node_count, length)
+    (afresh, more) = (place(network, start), place(network, start, [network.node_count - 1]))
+    what = "{@name}, branches of {length}"
+    verdicts.push(check(what, afresh.took, usual.took * 2))
+    verdicts.push(check("{what}, one installed", more.took, afresh.took * 2))
+  }
+
+  not verdicts.has(false)
+}
+
 fn main() -> u8 {
-  verdicts = [ring_main_keeps_up(), town_keeps_up(), village_keeps_up()]
-  if verdicts.has(false) { 1 } else { 0 }
+  if Env.args() is [number] and number.to_int() is some(node_count) and node_count >= 1000 {
+    verdicts = [ring_main_keeps_up(), town_keeps_up(), village_keeps_up()]
+      + Main.all.map(each => each.keeps_up_at_every_length(node_count))
+    return if verdicts.has(false) { 1 } else { 0 }
+  }
+
+  Log.line("usage: branches NODES, with at least 1000 nodes")
+  2
 }

@@ -5,4 +5,4 @@ set -e
 stet build bench/passes.stet -o tmp/passes
 stet build bench/branches.stet -o tmp/branches
 tmp/passes
-tmp/branches
+tmp/branches 5000
