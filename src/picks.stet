@@ -256,17 +256,64 @@ fn Network.best_site(
     most_seen = max(most_seen, gain)
   }
 
+  // The tries may all have gone to the branch that just got a sensor, and found no gain to beat.
+  // Sites with kept outliers are quick to score, so they go first, and rule out most of the others.
+  is_quick = kept.map(each => each.uses_left > 0)
+  is_slow = is_quick.map(each => not each)
+  most_seen = @score_sites(is_quick, most_seen, signatures, sizes, edit gains, edit kept, tuning)
+  _ = @score_sites(is_slow, most_seen, signatures, sizes, edit gains, edit kept, tuning)
+  @sites[try find_leader(gains)]
+}
+
+// Scores each chosen site whose bound is at least `most_seen`, on every core. Returns the most that
+// has now been seen.
+fn Network.score_sites(
+  self,
+  is_chosen: [Bool],
+  most_seen: Int,
+  signatures: Signatures,
+  sizes: [Size],
+  edit gains: List<PairCount>,
+  edit kept: List<Kept>,
+  tuning: Tuning,
+) -> Int {
+  proved require is_chosen.size == @sites.size, signatures.nodes.size == @node_count
+  proved require signatures.has_sizes(sizes)
+  proved require @are_bounds(signatures, gains), @are_current(kept, signatures)
+  claim @are_bounds(signatures, gains) and @are_current(kept, signatures)
+  claim every at, site in @sites {
+    if is_chosen[at] {
+      gains[at] < most_seen or gains[at] == @split_count(signatures, site)
+    } else {
+      gains[at] == (old gains)[at]
+    }
+  }
+
+  claim result >= most_seen
+  claim result == most_seen or any site in @sites { @split_count(signatures, site) == result }
+  claim never panics
+  claim terminates
+
   parallel.each_index(@sites.size, at => {
-    invariant @are_bounds(signatures, gains) and every i in 0..at {
-      gains[i] < most_seen or gains[i] == @split_count(signatures, @sites[i])
+    invariant @are_bounds(signatures, gains) and every i in 0..@sites.size {
+      if i < at and is_chosen[i] {
+        gains[i] < most_seen or gains[i] == @split_count(signatures, @sites[i])
+      } else {
+        gains[i] == (old gains)[i]
+      }
     }
 
-    if gains[at] >= most_seen {
+    if is_chosen[at] and gains[at] >= most_seen {
       gains[at] = @gain(@sites[at], signatures, sizes, edit kept[at], tuning.min_uses)
     }
   })
 
-  @sites[try find_leader(gains)]
+  var most = most_seen
+  for at, gain in gains {
+    if is_chosen[at] { most = max(most, gain) }
+  }
+
+  most
 }
 
 // The position of the first of the largest gains, unless nothing is gained.
