@@ -53,6 +53,11 @@ spec fn Signature.key(self, start: StartTime, time: TravelTime?) -> (Int, Int?) 
   (@label, @clue(start, time))
 }
 
+// Whether the sensor gives the node the same clue as the lowest node that looks like it.
+spec fn Network.keeps_label(self, signatures: Signatures, sensor: Int, node: Int) -> Bool {
+  @clue_at(signatures, sensor, node) == @clue_at(signatures, sensor, signatures.label_of(node))
+}
+
 spec fn is_split_by(network: Network, sensor: Int, before: Signatures, after: Signatures) -> Bool {
   after.start == before.start
     and after.nodes.size == before.nodes.size

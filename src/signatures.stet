@@ -161,21 +161,35 @@ fn Signatures.with_sensor(self, network: Network, sensor: Int) -> Signatures {
   claim never panics
   claim terminates
 
+  // Most nodes get the same clue as the lowest one that looks like them, and so keep their label.
+  // Only the others have to be looked up here.
   var labels = Map<(Int, Int?), Int>(), nodes = List<Signature>()
   for node, signature in @nodes {
     invariant nodes.size == node
 
     invariant every a in 0..node {
       nodes[a].reference == (@nodes[a].reference else network.time(a, sensor))
-        and labels.get(@nodes[a].key(@start, network.time(a, sensor))) == nodes[a].label
+        and if network.keeps_label(self, sensor, a) {
+          nodes[a].label == @nodes[a].label
+        } else {
+          labels.get(@nodes[a].key(@start, network.time(a, sensor))) == nodes[a].label
+        }
     }
 
     invariant every key, first in labels {
-      0 <= first < node and key == @nodes[first].key(@start, network.time(first, sensor))
+      0 <= first < node
+        and key == @nodes[first].key(@start, network.time(first, sensor))
+        and not network.keeps_label(self, sensor, first)
     }
 
     time = network.travel_time(node, sensor)
-    label = labels.get_or_insert((signature.label, signature.clue(@start, time)), node)
+    (lowest, clue) = (signature.label, signature.clue(@start, time))
+    label = if clue == network.clue(self, sensor, lowest) {
+      lowest
+    } else {
+      labels.get_or_insert((lowest, clue), node)
+    }
+
     nodes.push(Signature { label, reference: signature.reference else time })
   }
 
