@@ -167,6 +167,7 @@ fn Network.allow_for_new_references(
       and after.nodes[node].reference is not none
   })
 
+  counts = @heard_counts(newly_heard)
   for at, site in @sites {
     invariant gains.size == @sites.size and every i, each in @sites {
       if i < at { @split_count(after, each) <= gains[i] } else { gains[i] == (old gains)[i] }
@@ -176,7 +177,7 @@ fn Network.allow_for_new_references(
       @is_current(kept[i], if i < at { after } else { before }, each)
     }
 
-    count = newly_heard.count(node => @travel_time(node, site) is not none)
+    count = counts[at]
     prove count
       == range_list(0, @node_count).count(node => @clue_may_change(before, after, site, node))
     proof sensor_adds_few_splits(self, sensor, before, after, site)
@@ -186,6 +187,19 @@ fn Network.allow_for_new_references(
       kept[at] = Kept {}
     }
   }
+}
+
+// How many of these nodes each site hears.
+fn Network.heard_counts(self, nodes: [Int]) -> List<Int> {
+  proved require every node in nodes { 0 <= node < @node_count }
+  claim result.size == @sites.size and every at, site in @sites {
+    result[at] == nodes.count(node => @time(node, site) is not none)
+  }
+
+  claim never panics
+  claim terminates
+
+  parallel.map(@sites, site => nodes.count(node => @travel_time(node, site) is not none))
 }
 
 // The best site, or else the best reference.
