@@ -1,6 +1,6 @@
 // README.md's way to check a placement against a tolerance.
 import ../locating { Network, Reading, StartTime }
-import ./samples { heard, line, nodes, sample }
+import ./samples { even_links, fork, heard, line, nodes, sample }
 
 // This is the README's function, word for word.
 fn is_pinned_down(
@@ -27,6 +27,17 @@ test "a complete placement may not pin down an origin, though its exact reading 
   expect network.locate(heard([(0, 15)]), 5, 0).candidates == [1, 2]
   expect not is_pinned_down(network, [0], :known, 5, 1)
   expect is_pinned_down(network, [0], :known, 4, 1)
+}
+
+fn pinned_nodes(network: Network, sensors: [Int]) -> List<Int> {
+  nodes(network.node_count).filter(origin => is_pinned_down(network, sensors, :known, 1, origin))
+}
+
+test "a node that no sensor hears fails the check, even if it's the only one" {
+  expect pinned_nodes(Network.new(3, even_links([(0, 1)]), [0, 1]), [0]) == [0, 1]
+  expect pinned_nodes(fork(), [2]) == [0, 2]
+  expect pinned_nodes(fork(), [2, 1]) == [0, 1, 2]
+  expect pinned_nodes(Network.new(1, [], [0]), []) == []
 }
 
 // Each set of readings that an event at this origin and time 0 could give.
