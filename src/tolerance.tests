@@ -1,23 +1,7 @@
 // README.md's way to check a placement against a tolerance.
+import ../demo/tolerance { is_pinned_down }
 import ../locating { Network, Reading, StartTime }
 import ./samples { even_links, fork, heard, line, nodes, sample }
-
-// This is the README's function, word for word.
-fn is_pinned_down(
-  network: Network,
-  sensors: [Int],
-  start: StartTime,
-  tolerance: Int,
-  origin: Int,
-) -> Bool {
-  exact = sensors.map(site => {
-    time = network.travel_time(origin, site) else return Reading { site, arrival: :unreached }
-    Reading { site, arrival: :at(time) }
-  })
-
-  started_at: Int? = if start is :known { 0 } else { none }
-  network.locate(exact, 2 * tolerance, started_at).candidates == [origin]
-}
 
 test "a complete placement may not pin down an origin, though its exact reading does" {
   network = line(3, nodes(3))
@@ -59,7 +43,7 @@ fn all_readings(
 
 type SmallTolerance = Int where 0 <= it <= 2
 
-test "an origin passes the check exactly when no readings could leave another candidate" (
+test "an origin passes exactly when any readings would show an event, and no other candidate" (
   seed: u64,
   start: StartTime,
   tolerance: SmallTolerance,
@@ -70,7 +54,9 @@ test "an origin passes the check exactly when no readings could leave another ca
   started_at: Int? = if start is :known { 0 } else { none }
   for origin in 0..network.node_count {
     expect is_pinned_down(network, sensors, start, tolerance, origin)
-      == all_readings(network, sensors, tolerance, origin)
-        .all(readings => network.locate(readings, tolerance, started_at).candidates == [origin])
+      == all_readings(network, sensors, tolerance, origin).all(readings => {
+        readings.any(reading => reading.arrival is :at(_))
+          and network.locate(readings, tolerance, started_at).candidates == [origin]
+      })
   }
 }
