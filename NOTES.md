@@ -12,6 +12,7 @@
 9. Each stretch is as long as it can be, so two on one link never touch. They're in order of link, and then of position.
 10. With nothing installed, building on the installed sensors gives exactly the placement that starts from nothing.
 11. If the installed sensors already hear and tell apart all that the permitted sites could, no new site is asked for.
+12. A node passes README.md's tolerance check only if one of the sensors hears it.
 
 ## Other rules
 - A signal takes the quickest route, and only its first arrival counts.

@@ -132,12 +132,12 @@ It has these limits.
 
 A placement compares exact times, so "complete" can mislead. With a known start and a fine unit of time, one sensor can be complete, just because no two nodes have quite the same time to it. In a trial on 400 nodes timed in microseconds, one such sensor pinned down only 77 origins at a tolerance of 10 ms.
 
-To check your sensors, take each node in turn as the origin. Give `locate` its exact travel times as readings, with **twice** your tolerance, since a real reading may be off by the tolerance and a candidate may be that far from it again. If the origin is the only candidate, it will be for any readings within your tolerance.
+To check your sensors, take each node in turn as the origin. Give `locate` its exact travel times as readings, with **twice** your tolerance, since a real reading may be off by the tolerance and a candidate may be that far from it again. If the origin is the only candidate, it will be for any readings within your tolerance. A sensor also has to hear it, or a burst there would look like no burst at all. This is demo/tolerance.stet.
 
 ```stet
 import local/locating { Network, Reading, StartTime }
 
-fn is_pinned_down(
+pub fn is_pinned_down(
   network: Network,
   sensors: [Int],
   start: StartTime,
@@ -151,10 +151,13 @@ fn is_pinned_down(
 
   started_at: Int? = if start is :known { 0 } else { none }
   network.locate(exact, 2 * tolerance, started_at).candidates == [origin]
+    and exact.any(reading => reading.arrival is :at(_))
 }
 ```
 
-If an origin fails, add a sensor, such as at the `next` site that the same call suggests, and check again. If it fails even with `network.sites` as the sensors, you need a new site or a smaller tolerance.
+If an origin fails, add a sensor and check again.
+- **If no sensor hears it,** add one at a site for which `travel_time(origin, site)` isn't none. Don't wait for `next` to suggest that site, since it only tells candidates apart. If there's no such site, a placement lists the node as `unheard`, and you need a new site that its signal reaches. A smaller tolerance won't help.
+- **Otherwise** try the `next` site that the same call suggests. If it fails even with `network.sites` as the sensors, you need a new site or a smaller tolerance.
 
 ## Size and speed
 
@@ -199,7 +202,8 @@ A node's *signature* is what the sensors would read, with no error, for an event
 **Locating an event**
 - If the event was at a node and the readings are within the tolerance, that node is a candidate. Each candidate could have given all the readings. The candidates are in ascending order, with no repeats.
 - **At a tolerance of 0**, readings from all of a placement's sensors leave two candidates only if it listed them together. So a complete placement leaves one at most. That goes for both ways to place them. If it was made for a known start, you have to pass the start.
-- The tolerance check above misses no rival. If readings of an event at a node are within the tolerance and leave some candidate, so do that node's exact travel times to the same sensors, at twice the tolerance.
+- A node passes the tolerance check above only if one of the sensors hears it.
+- That check misses no rival. If readings of an event at a node are within the tolerance and leave some candidate, so do that node's exact travel times to the same sensors, at twice the tolerance.
 - A suggested site is a permitted one that has no reading yet. Its `pairs_told_apart` is exact, and no site is sure to tell apart more.
 - If no site is suggested, no readings from the unread sites could keep some candidates and rule out others.
 
@@ -226,7 +230,7 @@ A node's *signature* is what the sensors would read, with no error, for an event
 - That the order of links, sites and readings changes neither of those.
 - That reordering links only renumbers their stretches, that turning a two-way link round only mirrors them, and that neither changes the suggestion.
 - That adding 1 to the tolerance covers an event between whole numbers.
-- The function `is_pinned_down` above, and that an origin fails it only if some readings really would leave another candidate.
+- That the function `is_pinned_down` above gives `locate` the right readings, and that a heard origin fails it only if some readings really would leave another candidate.
 - Which `Problem` a call fails with.
 - How long `place_sensors` takes. test/speed.sh limits that on nine shapes of network, with 4,000 nodes.
 - How long `locate_along_links` takes. slow/bursts.sh, which you run by hand, limits that on a grid of 10,000 nodes, with short links and with links that take billions.

@@ -15,6 +15,7 @@ pub fn is_pinned_down(
 
   started_at: Int? = if start is :known { 0 } else { none }
   network.locate(exact, 2 * tolerance, started_at).candidates == [origin]
+    and exact.any(reading => reading.arrival is :at(_))
 }
 
 // An event at a node that passes the check never goes unnoticed.
