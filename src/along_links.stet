@@ -20,6 +20,11 @@ pub fn Network.locate_along_links(
   started_at: Int?,
 ) -> LinkLocation fails Problem {
   claim succeeds == (tolerance >= 0 and every reading in readings { @is_site(reading.site) })
+  claim if tolerance < 0 { fails :negative_tolerance }
+  claim if fails and tolerance >= 0 {
+    fails :not_a_site(node) and @is_lowest_non_site(readings.map(reading => reading.site), node)
+  }
+
   claim if succeeds {
     @lists_candidate_nodes(readings, tolerance, started_at, result.candidates)
   }

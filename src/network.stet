@@ -55,6 +55,12 @@ pub fn Network.new(node_count: Size, links: [Link], sites: [Int]) -> Network fai
       and (every link in links { link.is_within(node_count) })
       and every site in sites { 0 <= site < node_count })
 
+  claim if fails :no_such_node(node) { is_lowest_missing(node_count, links, sites, node) }
+  claim if fails :too_large {
+    every node: Int { not is_missing(node_count, links, sites, node) }
+  }
+
+  claim if fails { fails :no_such_node(_) or fails :too_large }
   claim if succeeds { result.is_built_from(node_count, links, sites) }
   claim never panics
   claim terminates
@@ -94,6 +100,18 @@ pub spec fn Network.is_built_from(self, node_count: Int, links: [Link], sites: [
     }
 }
 
+// Whether a link or a site names this node, though the network wouldn't have it.
+pub spec fn is_missing(node_count: Int, links: [Link], sites: [Int], node: Int) -> Bool {
+  not (0 <= node < node_count)
+    and (sites.has(node) or any link in links { link.from == node or link.to == node })
+}
+
+pub spec fn is_lowest_missing(node_count: Int, links: [Link], sites: [Int], node: Int) -> Bool {
+  is_missing(node_count, links, sites, node) and every other: Int {
+    if is_missing(node_count, links, sites, other) { node <= other }
+  }
+}
+
 fn check_node(node: Int, node_count: Size) fails Problem {
   if not (0 <= node < node_count) { fail :no_such_node(node) }
 }
@@ -105,6 +123,13 @@ pub fn Network.is_site(self, node: Int) -> Bool {
   claim result == @sites.has(node)
 
   0 <= node < @times.size and @times[node].size == @node_count
+}
+
+// Whether the node is the lowest of these that isn't a permitted site.
+pub spec fn Network.is_lowest_non_site(self, nodes: [Int], node: Int) -> Bool {
+  nodes.has(node)
+    and not @sites.has(node)
+    and every other in nodes { @sites.has(other) or node <= other }
 }
 
 // How long a signal takes by the quickest route, or none if it never gets there.

@@ -38,6 +38,10 @@ pub spec fn Network.explains(
 pub fn Network.locate(self, readings: [Reading], tolerance: Int, started_at: Int?) -> Location
     fails Problem {
   claim succeeds == (tolerance >= 0 and every reading in readings { @is_site(reading.site) })
+  claim if tolerance < 0 { fails :negative_tolerance }
+  claim if fails and tolerance >= 0 {
+    fails :not_a_site(node) and @is_lowest_non_site(readings.map(reading => reading.site), node)
+  }
 
   // The true origin is never excluded.
   claim every origin in 0..@node_count {

@@ -101,6 +101,10 @@ pub spec fn Network.fill_only_gaps(self, installed: [Int], added: [Int], start: 
 pub fn Network.place_more_sensors(self, installed: [Int], start: StartTime) -> Placement
     fails Problem {
   claim succeeds == every sensor in installed { @is_site(sensor) }
+  claim if fails {
+    fails :not_a_site(node) and @is_lowest_non_site(installed, node)
+  }
+
   claim if succeeds { @builds_on(installed.sorted().deduped(), start, result) }
 
   // No site is asked for when the installed sensors already do the whole job.

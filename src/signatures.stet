@@ -82,6 +82,10 @@ pub spec fn are_tidy_groups(groups: [List<Int>], node_count: Int) -> Bool {
 pub fn Network.look_alikes(self, sensors: [Int], start: StartTime) -> List<List<Int>>
     fails Problem {
   claim succeeds == every sensor in sensors { @is_site(sensor) }
+  claim if fails {
+    fails :not_a_site(node) and @is_lowest_non_site(sensors, node)
+  }
+
   claim if succeeds { @lists_look_alikes(sensors, start, result) }
   claim never panics
   claim terminates
