@@ -13,17 +13,17 @@
 10. With nothing installed, building on the installed sensors gives exactly the placement that starts from nothing.
 11. If the installed sensors already hear and tell apart all that the permitted sites could, no new site is asked for.
 12. A node passes README.md's tolerance check only if one of the sensors hears it.
+13. The order of sites, sensors and readings changes no answer and no refusal.
 
 ## Other rules
 - A signal takes the quickest route, and only its first arrival counts.
 - A link may take no time, repeat another or lead back to its own node.
 - From a position, a signal runs to both ends of a two-way link, and only forward on a one-way link, even if the link leads back to its own node.
 - Every link is searched for stretches, even one that no quickest route uses or that repeats another.
-- The order of sites and readings never matters, and a site that's listed twice counts once.
+- A site that's listed twice counts once.
 - The order of links only decides their numbers, and the order of a two-way link's ends only decides which end its positions count from. Neither changes a suggestion.
 - A placement compares exact times, and takes no account of the tolerance.
 - Installed sensors count as the first picks, lowest number first, and the search goes on from there by the same rules.
-- If several installed sensors aren't at permitted sites, the refusal names the lowest, so that their order doesn't matter there either.
 - When no single site tells any more nodes apart, as at the first pick with an unknown start, a reference sensor is picked. It's at the site that would best tell apart the nodes that no sensor hears yet if the start were known.
 - The best extra place is the unread permitted site that is sure to tell apart the most pairs of candidates, whatever it reads within the tolerance.
 - A stretch of one position counts as one candidate, and a longer one as two, so a single long stretch can earn a suggestion.

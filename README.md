@@ -41,7 +41,7 @@ demo/main.stet is a longer example, which follows the suggestions for extra read
 | `locate_along_links(readings, tolerance, started_at)` | The same `candidates`, the `stretches` of links that fit too, and the `next` site to measure. See below. |
 | `travel_time(origin, site)` | The quickest time, or none if there's no route. It panics unless `origin` is a node and `is_site(site)`. |
 
-The other calls fail with a `Problem` for a node that doesn't exist, a sensor that isn't at a permitted site, a negative tolerance, or more than 2^30 nodes or link directions.
+The other calls fail with a `Problem` for a node that doesn't exist, a sensor that isn't at a permitted site, a negative tolerance, or more than 2^30 nodes or link directions. If several numbers are bad, it names the lowest. A negative tolerance is refused before any reading is, and a missing node before the size.
 
 - Nodes are numbered from 0. Times are whole numbers in one unit of your choice, such as microseconds. A link's time is a u32, and a reading may be any Int.
 - A sensor hears a node if there's a route from the node to the sensor, and it hears its own node. A placement is complete if its sensors hear every node and give each a distinct signature.
@@ -214,7 +214,7 @@ A node's *signature* is what the sensors would read, with no error, for an event
 - What's said above of a suggestion, or the lack of one, holds with the candidate nodes and the ends of the stretches as the candidates.
 
 **Every call**
-- A call fails exactly when its input has one of the problems that are listed above.
+- A call fails exactly when its input has one of the problems that are listed above, and with the `Problem` that's given there. So the order of its input doesn't change a refusal.
 - Every call ends, and none panics, unless `travel_time` is given something that isn't a node or a site, or `locate_along_links` finds more than 2^30 candidate nodes and ends of stretches, which would fill 40 GB.
 
 **Where the proofs stop**
@@ -231,7 +231,6 @@ A node's *signature* is what the sensors would read, with no error, for an event
 - That reordering links only renumbers their stretches, that turning a two-way link round only mirrors them, and that neither changes the suggestion.
 - That adding 1 to the tolerance covers an event between whole numbers.
 - That the function `is_pinned_down` above gives `locate` the right readings, and that a heard origin fails it only if some readings really would leave another candidate.
-- Which `Problem` a call fails with.
 - How long `place_sensors` takes. test/speed.sh limits that on nine shapes of network, with 4,000 nodes.
 - How long `locate_along_links` takes. slow/bursts.sh, which you run by hand, limits that on a grid of 10,000 nodes, with short links and with links that take billions.
 - How long `place_more_sensors` takes. slow/installed.sh, also run by hand, limits it to twice the time of `place_sensors` on the nine shapes.

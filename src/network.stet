@@ -65,13 +65,7 @@ pub fn Network.new(node_count: Size, links: [Link], sites: [Int]) -> Network fai
   claim never panics
   claim terminates
 
-  for link in links {
-    check_node(link.from, node_count)
-    check_node(link.to, node_count)
-  }
-
-  for site in sites { check_node(site, node_count) }
-
+  check_nodes(node_count, links, sites)
   direction_count = links.size + links.count(link => not link.is_one_way)
   if node_count > max_count or direction_count > max_count { fail :too_large }
 
@@ -112,8 +106,10 @@ pub spec fn is_lowest_missing(node_count: Int, links: [Link], sites: [Int], node
   }
 }
 
-fn check_node(node: Int, node_count: Size) fails Problem {
-  if not (0 <= node < node_count) { fail :no_such_node(node) }
+fn check_nodes(node_count: Size, links: [Link], sites: [Int]) fails Problem {
+  named = links.map(link => link.from) + links.map(link => link.to) + sites
+  missing = named.filter(node => not (0 <= node < node_count))
+  if missing.min() is some(lowest) { fail :no_such_node(lowest) }
 }
 
 fn all_nodes(node_count: Size) -> List<Int> { List.filled_by(node_count, node => node) }

@@ -79,9 +79,7 @@ pub fn Network.locate(self, readings: [Reading], tolerance: Int, started_at: Int
 
 fn Network.check_readings(self, readings: [Reading], tolerance: Int) fails Problem {
   if tolerance < 0 { fail :negative_tolerance }
-  for reading in readings {
-    if not @is_site(reading.site) { fail :not_a_site(reading.site) }
-  }
+  @check_sensors(readings.map(reading => reading.site))
 }
 
 // The nodes that fit the readings, and the same nodes with their possible starts.

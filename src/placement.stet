@@ -113,9 +113,9 @@ pub fn Network.place_more_sensors(self, installed: [Int], start: StartTime) -> P
   claim never panics except ["deep recursion"]
   claim terminates
 
+  @check_sensors(installed)
   var in_order = installed.sorted()
   in_order.dedup()
-  @check_sensors(in_order)
   proof fewer_sensors_see_less(self, installed, in_order, start)
   @fill_gaps(in_order, start)
 }

@@ -95,9 +95,8 @@ pub fn Network.look_alikes(self, sensors: [Int], start: StartTime) -> List<List<
 }
 
 fn Network.check_sensors(self, sensors: [Int]) fails Problem {
-  for sensor in sensors {
-    if not @is_site(sensor) { fail :not_a_site(sensor) }
-  }
+  refused = sensors.filter(sensor => not @is_site(sensor))
+  if refused.min() is some(lowest) { fail :not_a_site(lowest) }
 }
 
 // A node's signature, in a form whose size doesn't grow with the number of sensors.
