@@ -231,8 +231,10 @@ A node's *signature* is what the sensors would read, with no error, for an event
 - That reordering links only renumbers their stretches, that turning a two-way link round only mirrors them, and that neither changes the suggestion.
 - That adding 1 to the tolerance covers an event between whole numbers.
 - That the function `is_pinned_down` above gives `locate` the right readings, and that a heard origin fails it only if some readings really would leave another candidate.
-- How long `place_sensors` takes. test/speed.sh limits that on nine shapes of network, with 4,000 nodes.
-- How long `locate_along_links` takes. slow/bursts.sh, which you run by hand, limits that on a grid of 10,000 nodes, with short links and with links that take billions.
-- How long `place_more_sensors` takes. slow/installed.sh, also run by hand, limits it to twice the time of `place_sensors` on the nine shapes.
+- How long `place_sensors` takes. test/speed.sh limits that on nine shapes of network, with 4,000 nodes. On ring mains and towns of 5,000 nodes, it limits branches of 6 to 357 nodes to twice the time of branches of 10.
+- How long `place_more_sensors` takes. The same script limits it to twice the time from nothing on those mains and towns, with one sensor installed.
+- How long `locate_along_links` takes. The same script limits that on a grid of 4,000 nodes, with short links and with links that take billions.
+
+The scripts in slow/ are run by hand. They make the same checks on mains and towns of 20,000 nodes and on a grid of 10,000, and limit `place_more_sensors` on the nine shapes.
 
 The tests also compare the answers with slow and plain versions. They use generated networks of up to 30 nodes, with links of any time, a few of 80 sites, and readings and tolerances at the ends of their range. Stretches are compared with networks whose links are split by real nodes.

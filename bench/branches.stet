@@ -1,7 +1,7 @@
 // Checks that on mains with many branches, neither longer branches nor an installed sensor make
 // placing take more than twice as long. It's given the number of nodes to try them with.
 import locating { Network, StartTime }
-import ./limits { check }
+import ./limits { check, given_node_count }
 import ./mains { ring_main, town }
 
 type Timed { sensors: List<Int>, took: Duration }
@@ -72,12 +72,8 @@ fn Main.keeps_up_at_every_length(self, node_count: Size) -> Bool {
 }
 
 fn main() -> u8 {
-  if Env.args() is [number] and number.to_int() is some(node_count) and node_count >= 1000 {
-    verdicts = [ring_main_keeps_up(), town_keeps_up(), village_keeps_up()]
-      + Main.all.map(each => each.keeps_up_at_every_length(node_count))
-    return if verdicts.has(false) { 1 } else { 0 }
-  }
-
-  Log.line("usage: branches NODES, with at least 1000 nodes")
-  2
+  node_count = given_node_count() else return 2
+  verdicts = [ring_main_keeps_up(), town_keeps_up(), village_keeps_up()]
+    + Main.all.map(each => each.keeps_up_at_every_length(node_count))
+  if verdicts.has(false) { 1 } else { 0 }
 }

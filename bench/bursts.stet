@@ -1,9 +1,8 @@
-// Checks that looking along the links of a grid of 10,000 nodes stays quick, however long they are.
+// Checks that looking along the links of a grid stays quick, however long they are. It's given the
+// number of nodes.
 import locating { Link, Network, Reading }
-import ./limits { check }
+import ./limits { check, given_node_count }
 import ./shapes { Shape }
-
-const node_count = 10_000
 
 // The links take up to 100, so this makes them take up to 4 billion.
 const long_scale = 40_000_000
@@ -14,7 +13,7 @@ fn finds_burst_quickly(network: Network, reading_count: Size, tolerance: Int) ->
   link = network.links[index]
   position = Int(link.time) / 2
   readings = List.filled_by(reading_count, at => {
-    site = at * node_count / reading_count
+    site = at * network.node_count / reading_count
     back = network.travel_time(link.from, site) else panic("a grid is in one piece")
     forward = network.travel_time(link.to, site) else panic("a grid is in one piece")
     Reading { site, arrival: :at(min(position + back, link.time - position + forward)) }
@@ -27,7 +26,8 @@ fn finds_burst_quickly(network: Network, reading_count: Size, tolerance: Int) ->
     panic("the burst was left out")
   }
 
-  check("{reading_count} readings, with a burst on a link of {link.time}", took, 1s)
+  limit = 100us * network.node_count
+  check("{reading_count} readings, with a burst on a link of {link.time}", took, limit)
 }
 
 // With no readings every place fits, which is the slowest case.
@@ -45,6 +45,7 @@ fn keeps_up_with_locate(network: Network) -> Bool {
 }
 
 fn main() -> u8 {
+  node_count = given_node_count() else return 2
   grid = Shape.grid.network(node_count)
   long_links = grid.links.map(link => Link { ..link, time: link.time * long_scale })
   long_grid = Network.new(node_count, long_links, grid.sites)

@@ -1,6 +1,6 @@
 #!/bin/sh
-# Checks that locating bursts stays quick. With test/speed.sh it takes over a minute, and the two
-# can't be timed side by side, so the gate doesn't run it. Run it from the project's top.
+# The same as test/speed.sh's check on locating along links, at the size that README.md gives times
+# for. The gate doesn't run it. Run it from the project's top.
 set -e
 stet build bench/bursts.stet -o tmp/bursts
-tmp/bursts
+tmp/bursts 10000
