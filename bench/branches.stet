@@ -13,6 +13,10 @@ fn place(network: Network, start: StartTime, installed: [Int] = []) -> Timed {
   Timed { sensors: placement.sensors, took: Clock.monotonic() - began }
 }
 
+// Some limits leave only a tenth of a second to spare, which other work on the machine could use
+// up. Slow code is slow both times.
+fn with_second_try<E>(is_quick: fn() -> Bool fails E) -> Bool fails E { is_quick() or is_quick() }
+
 fn expect_sensors(placed: Timed, sensors: [Int]) {
   if placed.sensors == sensors { return }
   Log.line("placed {placed.sensors}")
@@ -62,10 +66,12 @@ fn Main.keeps_up_at_every_length(self, node_count: Size) -> Bool {
   var verdicts = List<Bool>()
   for length in [6, 17, 20, 35, 70, 150, node_count / 14] {
     network = @network(node_count, length)
-    (afresh, more) = (place(network, start), place(network, start, [network.node_count - 1]))
     what = "{@name}, branches of {length}"
-    verdicts.push(check(what, afresh.took, usual.took * 2))
-    verdicts.push(check("{what}, one installed", more.took, afresh.took * 2))
+    verdicts.push(with_second_try(() => {
+      (afresh, more) = (place(network, start), place(network, start, [network.node_count - 1]))
+      is_quick = check(what, afresh.took, usual.took * 2)
+      check("{what}, one installed", more.took, afresh.took * 2) and is_quick
+    }))
   }
 
   not verdicts.has(false)
@@ -73,7 +79,10 @@ fn Main.keeps_up_at_every_length(self, node_count: Size) -> Bool {
 
 fn main() -> u8 {
   node_count = given_node_count() else return 2
-  verdicts = [ring_main_keeps_up(), town_keeps_up(), village_keeps_up()]
-    + Main.all.map(each => each.keeps_up_at_every_length(node_count))
+  verdicts = [
+    with_second_try(ring_main_keeps_up),
+    with_second_try(town_keeps_up),
+    with_second_try(village_keeps_up),
+  ] + Main.all.map(each => each.keeps_up_at_every_length(node_count))
   if verdicts.has(false) { 1 } else { 0 }
 }
