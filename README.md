@@ -165,14 +165,16 @@ A network keeps 8 bytes for each pair of a node and a site, so 10,000 of each ta
 
 | Network | `new` | `place_sensors(:unknown)` | `locate`, with every node a candidate |
 |-|-|-|-|
-| A grid of 10,000 nodes | 1.8 s | 3.8 s, for 140 sensors | 1.6 s |
-| A tree of 10,000 nodes | 0.9 s | 15 s, for 5,030 sensors | 0.9 s |
-| A one-way tree of 10,000 nodes | 0.1 s | 19 s, for 7,491 sensors | 0.04 s |
-| A star of 10,000 nodes | 0.9 s | 26 s, for 9,999 sensors | 0.6 s |
+| A grid of 10,000 nodes | 1.5 s | 2.1 s, for 140 sensors | 1.4 s |
+| A tree of 10,000 nodes | 0.8 s | 4.2 s, for 5,030 sensors | 0.8 s |
+| A one-way tree of 10,000 nodes | 0.1 s | 5.0 s, for 7,491 sensors | 0.03 s |
+| A star of 10,000 nodes | 0.8 s | 6.4 s, for 9,999 sensors | 0.6 s |
 
 The time and memory that `locate_along_links` takes don't grow with the links' times. On that grid it takes 2 ms with 140 readings of one burst and a tight tolerance. With no readings, when every place fits, it takes 9 s, which is about six times as long as `locate`.
 
-`place_more_sensors` takes about as long as `place_sensors`, and less when the installed sensors do much of the job. With 25 installed, it takes 2.9 s on that grid and 27 s on that star.
+`place_more_sensors` takes about as long as `place_sensors`, and less when the installed sensors do much of the job. The slowest case in bench/ takes about one and a half times as long.
+
+On a ring main or a town of 20,000 nodes with many branches, placing takes 3 to 6 s if the branches have 6 nodes or more. Shorter ones need many more sensors, and take up to 17 s, for 14,001 sensors on branches of one node.
 
 On each of the benchmark's shapes, placing sensors among twice the nodes takes up to about five times as long.
 

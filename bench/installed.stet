@@ -5,7 +5,7 @@ import ./shapes { Shape }
 
 const node_count = 4000
 
-// The slowest case, a grid with every site installed, takes about 115% as long.
+// The slowest case, a sewer with every site installed, takes about 140% as long.
 const most_percent = 200
 
 // The lists of installed sites to try, given what a placement from nothing chose.

@@ -5,7 +5,7 @@ import ./shapes { Shape }
 
 const node_count = 4000
 
-// A placement with a sensor at every node takes about 25. Reading much of the table again for each
+// A placement with a sensor at every node takes about 20. Reading much of the table again for each
 // sensor takes more than this.
 const most_passes = 70
 
