@@ -27,7 +27,11 @@ fn main() {
 }
 ```
 
+**If a burst may be between nodes, use `locate_along_links`.** `locate` only looks at the nodes, so for such a burst its answer may be one wrong node, even on another pipe.
+
 demo/main.stet is a longer example, which follows the suggestions for extra readings. Build it with `stet build demo/main.stet -o tmp/demo`, and run `tmp/demo`.
+
+**Cap how many suggestions you follow whose `pairs_told_apart` is 0.** Such a site may help, but it isn't sure to tell any pair apart. If you measure at `next` until it's none, as the demo does on its five sites, those suggestions can run through every site and rule out nothing.
 
 ## Calls
 
@@ -81,6 +85,7 @@ fn main() {
 - The installed sensors that are kept come first, in ascending order, and then the new ones in the order in which they were picked. You may give them in any order, and a site that's given twice counts once.
 - Redundant new picks are dropped first. Then the installed sensors are taken in ascending order, and each is left out if those still kept make it redundant. One that's left out could be moved to a new site, but redundancy goes by exact times, so run the tolerance check below before you take it away.
 - If the installed sensors already hear and tell apart all that the permitted sites could, no site is new.
+- Rarely, building on installed sensors asks for more new sites than a fresh placement would. If new sites are costly, compare it with `place_sensors`.
 - An installed sensor has to be at a permitted site, or the call fails with `:not_a_site`.
 
 ## Locate a burst partway along a pipe

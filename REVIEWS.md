@@ -1,5 +1,7 @@
 # Reviews
 
+Nothing below is still open. The second review's two bugs are fixed, and so is the first review's fifth point. The owner settled the other questions with no change in behavior, and README.md gives those limits.
+
 ## 2027-01-09, second review, at 8d7aaaa
 
 **Two bugs, both in how long a placement takes.** I saw no wrong answer.
