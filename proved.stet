@@ -200,6 +200,7 @@ pub proof fn no_event_is_missed(
     }
   }
 
+  // Both kinds of placement hear all that the sites could, and that's all that this takes.
   if Network.new(node_count, links, sites) returns network {
     if network.place_sensors(start) returns placement {
       hearing_enough_misses_nothing(network, links, sites, placement, origin)
@@ -223,6 +224,7 @@ proof fn hearing_enough_misses_nothing(
   require if placement.is_complete { network.is_heard(placement.sensors, origin) }
   claim is_not_missed(links, sites, placement, origin)
 
+  // The placement's claims are about travel times, and this one is about the user's links.
   heard_means_a_route(network, links, origin, network.sites)
   heard_means_a_route(network, links, origin, placement.sensors)
 }

@@ -186,7 +186,6 @@ proof fn kept_and_added_are_needed(
 
   claim if network.do_whole_job(installed, start) { added.is_empty() }
 
-  fewer_sensors_see_less(network, added + kept, kept + added, start)
   prove every at in 0..kept.size {
     not network.do_whole_job((kept + added).without(at), start)
   } by {
@@ -196,7 +195,6 @@ proof fn kept_and_added_are_needed(
   prove every at in kept.size..kept.size + added.size {
     not network.do_whole_job((kept + added).without(at), start)
   } by {
-    prove (kept + added).without(at) == kept + added.without(at - kept.size)
     fewer_sensors_see_less(
       network,
       kept + added.without(at - kept.size),

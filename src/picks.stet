@@ -309,14 +309,6 @@ fn Network.score_sites(
   claim terminates
 
   parallel.each_index(@sites.size, at => {
-    invariant @are_bounds(signatures, gains) and every i in 0..@sites.size {
-      if i < at and is_chosen[i] {
-        gains[i] < most_seen or gains[i] == @split_count(signatures, @sites[i])
-      } else {
-        gains[i] == (old gains)[i]
-      }
-    }
-
     if is_chosen[at] and gains[at] >= most_seen {
       gains[at] = @gain(@sites[at], signatures, sizes, edit kept[at], tuning.min_uses)
     }

@@ -91,7 +91,10 @@ pub fn Network.look_alikes(self, sensors: [Int], start: StartTime) -> List<List<
   claim terminates
 
   @check_sensors(sensors)
-  @signatures(sensors, start).groups()
+  signatures = @signatures(sensors, start)
+  groups = signatures.groups()
+  proof groups_are_look_alikes(self, signatures, groups)
+  groups
 }
 
 fn Network.check_sensors(self, sensors: [Int]) fails Problem {
