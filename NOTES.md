@@ -1,5 +1,8 @@
 # Notes
 
+## Open question
+- Should branches of one or two nodes be as quick to place as those of ten? They need five to ten times the sensors. At 20,000 nodes they take 10 to 17 s, which is within twice the 13 s and 11 s that the owner gave as the mark, but branches of ten now take only 4 to 5 s. We took the owner's times as the limit for them.
+
 ## Rules that must always hold
 1. The true origin is never excluded when the readings are within the stated tolerance. When looking along the links, that goes for a position on a link as well as for a node.
 2. A node is a candidate, or a position is in a stretch, only if an event there could have given all the readings.

@@ -142,7 +142,7 @@ To check your sensors, take each node in turn as the origin. Give `locate` its e
 ```stet
 import local/locating { Network, Reading, StartTime }
 
-pub fn is_pinned_down(
+fn is_pinned_down(
   network: Network,
   sensors: [Int],
   start: StartTime,
