@@ -96,6 +96,25 @@ test "a stretch of one position is one candidate" {
   expect pipe(2).locate_along_links([], 0, 0) == answer([0, 1], [(0, 1, 1)], (0, 3))
 }
 
+test "a candidate has to fit both of two readings at one site" {
+  near = heard([(0, 96), (0, 104)])
+  expect row().locate(near, 5, 0) == Location { candidates: [1], next: none }
+  expect row().locate_along_links(near, 5, 0) == answer([1], [(0, 99, 99), (1, 1, 1)], (2, 0))
+
+  too_far_apart = heard([(0, 94), (0, 106)])
+  heard_and_not = heard([(0, 100)]) + [Reading { site: 0, arrival: :unreached }]
+  for readings in [too_far_apart, heard_and_not] {
+    expect row().locate(readings, 5, 0) == Location { candidates: [], next: none }
+    expect row().locate_along_links(readings, 5, 0) == answer([], [])
+  }
+}
+
+test "a network of no nodes has no candidates, no stretches and no suggestion" {
+  network = Network.new(0, [], [])
+  expect network.locate([], 0, none) == Location { candidates: [], next: none }
+  expect network.locate_along_links([], 0, none) == answer([], [])
+}
+
 test "the next site is the one for real nodes at the ends of the stretches" (
   network_seed: u64,
   event_seed: u64,
@@ -109,6 +128,21 @@ test "the next site is the one for real nodes at the ends of the stretches" (
 }
 
 // The rest are README.md's limits.
+
+test "locate may give one wrong node for a burst that's found along the links" {
+  links = [Link { from: 0, to: 1, time: 100 }, Link { from: 0, to: 2, time: 300 }]
+  network = Network.new(3, links, [0, 1, 2])
+  placement = network.place_sensors(:known)
+  expect placement.is_complete and placement.sensors == [0]
+
+  // The burst is 100 along link 1.
+  expect network.locate(heard([(0, 100)]), 5, 0) == Location { candidates: [1], next: none }
+  expect network.locate_along_links(heard([(0, 100)]), 5, 0)
+    == answer([1], [(0, 95, 99), (1, 95, 105)], (1, 6))
+  further = network.locate_along_links(heard([(0, 100), (1, 200)]), 5, 0)
+  expect further.candidates == []
+    and further.stretches == [Stretch { link: 1, first: 95, last: 105 }]
+}
 
 test "adding 1 to the tolerance covers an event between whole positions and start times" (
   seed: u64,

@@ -83,6 +83,17 @@ test "installed sensors that do each other's work are left out, lowest first" {
   expect star().place_more_sensors(nodes(5), :known) == complete([2, 3, 4])
 }
 
+test "building on an installed sensor may ask for more new sites than a fresh placement" {
+  links = even_links([(0, 1), (0, 2), (1, 3), (1, 5), (2, 3), (3, 4), (3, 6), (4, 6)])
+  network = Network.new(7, links, nodes(7))
+  expect network.place_sensors(:known) == complete([2, 4])
+  expect network.place_more_sensors([3], :known) == complete([0, 1, 4])
+}
+
+test "a network of no nodes is complete with no sensors" {
+  expect Network.new(0, [], []).place_more_sensors([], each(StartTime.all)) == complete([])
+}
+
 test "with nothing installed, the placement is the one that starts from nothing" (
   seed: u64,
   scale: Scale,

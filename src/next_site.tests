@@ -29,6 +29,18 @@ test "if no site is sure to help, the one where the candidates differ most is su
   expect location.next == NextSite { site: 4, pairs_told_apart: 0 }
 }
 
+test "suggestions that aren't sure to help may visit every site, and rule out nothing" {
+  network = line(5, nodes(5))
+  var readings = heard([(0, 20)])
+  for site in [1, 3, 4, 2] {
+    expect network.locate(readings, 10, 0)
+      == Location { candidates: [1, 2, 3], next: NextSite { site, pairs_told_apart: 0 } }
+    readings.append(heard([(site, 10 * (site - 2).abs())]))
+  }
+
+  expect network.locate(readings, 10, 0) == Location { candidates: [1, 2, 3], next: none }
+}
+
 test "the next site matches a search of all possible readings" (
   network_seed: u64,
   event_seed: u64,

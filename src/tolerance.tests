@@ -1,7 +1,7 @@
 // README.md's way to check a placement against a tolerance.
 import ../demo/tolerance { is_pinned_down }
-import ../locating { Network, Reading, StartTime }
-import ./samples { even_links, fork, heard, line, nodes, sample }
+import ../locating { Link, Network, Reading, StartTime }
+import ./samples { even_links, fork, heard, line, nodes, row, sample }
 
 test "a complete placement may not pin down an origin, though its exact reading does" {
   network = line(3, nodes(3))
@@ -13,8 +13,14 @@ test "a complete placement may not pin down an origin, though its exact reading 
   expect is_pinned_down(network, [0], :known, 4, 1)
 }
 
-fn pinned_nodes(network: Network, sensors: [Int]) -> List<Int> {
-  nodes(network.node_count).filter(origin => is_pinned_down(network, sensors, :known, 1, origin))
+fn pinned_nodes(
+  network: Network,
+  sensors: [Int],
+  start: StartTime = :known,
+  tolerance: Int = 1,
+) -> List<Int> {
+  nodes(network.node_count)
+    .filter(origin => is_pinned_down(network, sensors, start, tolerance, origin))
 }
 
 test "a node that no sensor hears fails the check, even if it's the only one" {
@@ -22,6 +28,20 @@ test "a node that no sensor hears fails the check, even if it's the only one" {
   expect pinned_nodes(fork(), [2]) == [0, 2]
   expect pinned_nodes(fork(), [2, 1]) == [0, 1, 2]
   expect pinned_nodes(Network.new(1, [], [0]), []) == []
+}
+
+test "an installed sensor that's left out may still help at a tolerance" {
+  links = [Link { from: 0, to: 2, time: 1000 }, Link { from: 1, to: 2, time: 1001 }]
+  network = Network.new(3, links, nodes(3))
+  placement = network.place_more_sensors([0, 2], :known)
+  expect placement.is_complete and placement.sensors == [2]
+  expect pinned_nodes(network, [0, 2], :known, 5) == [0, 1, 2]
+  expect pinned_nodes(network, [2], :known, 5) == [2]
+}
+
+test "with the start unknown, two nodes fail once the tolerance is half the time between them" {
+  expect pinned_nodes(row(), [0, 3], :unknown, 24) == [0, 1, 2, 3]
+  expect pinned_nodes(row(), [0, 3], :unknown, 25) == [0, 3]
 }
 
 // Each set of readings that an event at this origin and time 0 could give.
