@@ -7,7 +7,8 @@ pub module
 
 import parallel
 
-part src/network, src/routes, src/signatures, src/placement, src/picks, src/gains
+part src/network, src/routes, src/signatures
+part src/placement_rules, src/placement, src/picks, src/gains
 part src/places, src/origins, src/next_site, src/stretches, src/along_links
 part proofs/routes
 part proofs/signatures

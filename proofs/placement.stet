@@ -130,11 +130,6 @@ proof fn one_list_of_unheard(network: Network, sensors: [Int], one: [Int], other
   prove is_subset(one, other) and is_subset(other, one)
 }
 
-// Whether none of the sensors can be spared, even with the help of the others.
-spec fn Network.are_all_needed(self, sensors: [Int], others: [Int], start: StartTime) -> Bool {
-  every at in 0..sensors.size { not @do_whole_job(others + sensors.without(at), start) }
-}
-
 // An earlier sensor that was needed beside all the later ones is still needed beside some of them.
 proof fn halves_are_needed(
   network: Network,
@@ -180,10 +175,7 @@ proof fn kept_and_added_are_needed(
   require network.are_all_needed(kept, added, start), is_subset(kept, installed)
   require network.do_whole_job(added + kept, start)
   claim network.do_whole_job(kept + added, start)
-  claim every at in 0..kept.size + added.size {
-    not network.do_whole_job((kept + added).without(at), start)
-  }
-
+  claim network.are_all_needed(kept + added, [], start)
   claim if network.do_whole_job(installed, start) { added.is_empty() }
 
   prove every at in 0..kept.size {

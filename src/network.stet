@@ -153,3 +153,7 @@ pub spec fn are_ascending_nodes(nodes: [Int], node_count: Int) -> Bool {
     every i in 0..j { nodes[i] < nodes[j] }
   }
 }
+
+pub spec fn is_subset(some_nodes: [Int], nodes: [Int]) -> Bool {
+  every node in some_nodes { nodes.has(node) }
+}

@@ -66,10 +66,6 @@ pub spec fn Network.is_best_pick(self, sensors: [Int], start: StartTime, pick: I
   }
 }
 
-pub spec fn Network.are_greedy_picks(self, picks: [Int], start: StartTime) -> Bool {
-  @are_greedy_after([], picks, start)
-}
-
 // Whether each pick is the best one to add to the installed sensors and the picks before it.
 pub spec fn Network.are_greedy_after(
   self,

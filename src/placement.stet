@@ -14,86 +14,16 @@ pub data Placement {
   unheard: List<Int>,
 }
 
-// Whether these sensors tell apart every pair of nodes that all the sites together could.
-pub spec fn Network.are_enough(self, sensors: [Int], start: StartTime) -> Bool {
-  every a in 0..@node_count {
-    every b in 0..a {
-      if @look_alike(sensors, start, a, b) { @look_alike(@sites, start, a, b) }
-    }
-  }
-}
-
-// Whether these sensors hear every node that some permitted site could.
-pub spec fn Network.hear_enough(self, sensors: [Int]) -> Bool {
-  every node in 0..@node_count {
-    if @is_heard(@sites, node) { @is_heard(sensors, node) }
-  }
-}
-
-// Whether these sensors do all that a sensor at every permitted site would.
-pub spec fn Network.do_whole_job(self, sensors: [Int], start: StartTime) -> Bool {
-  @are_enough(sensors, start) and @hear_enough(sensors)
-}
-
-pub spec fn is_subset(some_nodes: [Int], nodes: [Int]) -> Bool {
-  every node in some_nodes { nodes.has(node) }
-}
-
 // Chooses sensors that hear and tell apart all the nodes that the permitted sites can. None of them
 // can be spared, though a smaller set may exist.
 pub fn Network.place_sensors(self, start: StartTime) -> Placement {
-  claim result.is_complete
-    == (@all_differ(result.sensors, start)
-      and every node in 0..@node_count { @is_heard(result.sensors, node) })
-  claim @lists_look_alikes(@sites, start, result.indistinguishable)
-  claim @lists_unheard(@sites, result.unheard)
-  claim is_subset(result.sensors, @sites) and @are_enough(result.sensors, start)
-  claim @hear_enough(result.sensors)
-
-  // No sensor is redundant.
-  claim every at in 0..result.sensors.size { not @do_whole_job(result.sensors.without(at), start) }
-
-  // The sensors come from a search that always picks the best site.
-  claim any picks: List<Int> {
-    @are_greedy_picks(picks, start) and is_subset(result.sensors, picks)
-  }
+  claim @follows_placement_rules([], start, result)
 
   // without_redundant halves its list at each level, so it's never more than about 30 calls deep.
   claim never panics except ["deep recursion"]
   claim terminates
 
-  @fill_gaps([], start)
-}
-
-// Whether the placement is all that place_sensors claims, but the search went on from the installed
-// sensors. Those that are kept come first.
-pub spec fn Network.builds_on(
-  self,
-  installed: [Int],
-  start: StartTime,
-  placement: Placement,
-) -> Bool {
-  sensors = placement.sensors
-  placement.is_complete
-      == (@all_differ(sensors, start) and every node in 0..@node_count { @is_heard(sensors, node) })
-    and @lists_look_alikes(@sites, start, placement.indistinguishable)
-    and @lists_unheard(@sites, placement.unheard)
-    and is_subset(sensors, @sites)
-    and @do_whole_job(sensors, start)
-    and (every at in 0..sensors.size { not @do_whole_job(sensors.without(at), start) })
-    and any count in 0..=sensors.size {
-      is_subset(sensors[..count], installed)
-        and are_ascending_nodes(sensors[..count], @node_count)
-        and @fill_only_gaps(installed, sensors[count..], start)
-    }
-}
-
-// Whether each new sensor was the best pick, and would be needed even with every installed one.
-pub spec fn Network.fill_only_gaps(self, installed: [Int], added: [Int], start: StartTime) -> Bool {
-  (every at in 0..added.size { not @do_whole_job(installed + added.without(at), start) })
-    and any picks: List<Int> {
-      @are_greedy_after(installed, picks, start) and is_subset(added, picks)
-    }
+  @placement_from([], start)
 }
 
 // Adds new sensors to the installed ones until together they hear and tell apart all the nodes that
@@ -105,10 +35,9 @@ pub fn Network.place_more_sensors(self, installed: [Int], start: StartTime) -> P
     fails :not_a_site(node) and @is_lowest_non_site(installed, node)
   }
 
-  claim if succeeds { @builds_on(installed.sorted().deduped(), start, result) }
-
-  // No site is asked for when the installed sensors already do the whole job.
-  claim if succeeds and @do_whole_job(installed, start) { is_subset(result.sensors, installed) }
+  claim if succeeds {
+    @follows_placement_rules(installed.sorted().deduped(), start, result)
+  }
 
   claim never panics except ["deep recursion"]
   claim terminates
@@ -116,15 +45,13 @@ pub fn Network.place_more_sensors(self, installed: [Int], start: StartTime) -> P
   @check_sensors(installed)
   var in_order = installed.sorted()
   in_order.dedup()
-  proof fewer_sensors_see_less(self, installed, in_order, start)
-  @fill_gaps(in_order, start)
+  @placement_from(in_order, start)
 }
 
 // The installed sensors and then the new picks, but only those that turn out to be needed.
-fn Network.fill_gaps(self, installed: [Int], start: StartTime) -> Placement {
+fn Network.placement_from(self, installed: [Int], start: StartTime) -> Placement {
   proved require is_subset(installed, @sites), are_ascending_nodes(installed, @node_count)
-  claim @builds_on(installed, start, result)
-  claim if @do_whole_job(installed, start) { is_subset(result.sensors, installed) }
+  claim @follows_placement_rules(installed, start, result)
   claim never panics except ["deep recursion"]
   claim terminates
 
