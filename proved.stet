@@ -1,6 +1,6 @@
 // Rules about several calls together, in terms of the links and sites that the user supplied.
 import ./locating {
-  Link, Network, Place, Placement, Reading, Route, StartTime, TravelTime, is_in_stretch,
+  Link, Network, Place, Placement, Problem, Reading, Route, StartTime, TravelTime, is_in_stretch,
   is_quickest, is_route, is_subset, may_be,
 }
 
@@ -171,6 +171,14 @@ pub proof fn sure_pair_is_told_apart(
     and network.is_candidate(readings + [extra], tolerance, started_at, b))
 }
 
+// Makes either of the two calls, so that a rule about placements is stated once for both.
+// `installed` is none for a placement from nothing.
+pub fn place_either_way(network: Network, installed: List<Int>?, start: StartTime) -> Placement
+    fails Problem {
+  sensors = installed else return network.place_sensors(start)
+  network.place_more_sensors(sensors, start)
+}
+
 // Whether the sensors miss an event here only if none of the user's sites could have heard it, and
 // never if the placement is complete.
 pub spec fn is_not_missed(links: [Link], sites: [Int], placement: Placement, origin: Int) -> Bool {
@@ -183,30 +191,20 @@ pub proof fn no_event_is_missed(
   node_count: Size,
   links: [Link],
   sites: [Int],
-  installed: [Int],
+  installed: List<Int>?,
   start: StartTime,
   origin: Int,
 ) {
   require 0 <= origin < node_count
   claim if Network.new(node_count, links, sites) returns network {
-    if network.place_sensors(start) returns placement {
+    if place_either_way(network, installed, start) returns placement {
       is_not_missed(links, sites, placement, origin)
     }
   }
 
-  claim if Network.new(node_count, links, sites) returns network {
-    if network.place_more_sensors(installed, start) returns placement {
-      is_not_missed(links, sites, placement, origin)
-    }
-  }
-
-  // Both kinds of placement hear all that the sites could, and that's all that this takes.
+  // A placement hears all that the sites could, and that's all that this takes.
   if Network.new(node_count, links, sites) returns network {
-    if network.place_sensors(start) returns placement {
-      hearing_enough_misses_nothing(network, links, sites, placement, origin)
-    }
-
-    if network.place_more_sensors(installed, start) returns placement {
+    if place_either_way(network, installed, start) returns placement {
       hearing_enough_misses_nothing(network, links, sites, placement, origin)
     }
   }
@@ -282,10 +280,10 @@ pub spec fn only_listed_rivals_remain(
   }
 }
 
-// That holds of exact readings, whether or not the placement built on installed sensors.
+// That holds of exact readings.
 pub proof fn placement_finds_the_origin(
   network: Network,
-  installed: [Int],
+  installed: List<Int>?,
   start: StartTime,
   readings: [Reading],
   started_at: Int?,
@@ -294,23 +292,13 @@ pub proof fn placement_finds_the_origin(
 ) {
   require start is :unknown or started_at is not none
   require b < a
-  claim if network.place_sensors(start) returns placement {
+  claim if place_either_way(network, installed, start) returns placement {
     if network.locate(readings, 0, started_at) returns location {
       only_listed_rivals_remain(placement, readings, location.candidates, a, b)
     }
   }
 
-  claim if network.place_more_sensors(installed, start) returns placement {
-    if network.locate(readings, 0, started_at) returns location {
-      only_listed_rivals_remain(placement, readings, location.candidates, a, b)
-    }
-  }
-
-  if network.place_sensors(start) returns placement {
-    exact_candidates_look_alike(network, placement.sensors, start, readings, started_at, a, b)
-  }
-
-  if network.place_more_sensors(installed, start) returns placement {
+  if place_either_way(network, installed, start) returns placement {
     exact_candidates_look_alike(network, placement.sensors, start, readings, started_at, a, b)
   }
 }
