@@ -7,8 +7,9 @@ pub module
 
 import parallel
 
-part src/network, src/routes, src/signatures
-part src/placement_rules, src/placement, src/picks, src/gains
+part src/network, src/routes, src/signatures, src/pairs
+part src/placement_rules, src/placement
+part src/pick_rules, src/picks, src/site_memory, src/gains, src/reference
 part src/places, src/origins, src/next_site, src/stretches, src/along_links
 part proofs/routes
 part proofs/signatures

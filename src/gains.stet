@@ -5,38 +5,6 @@
 
 part of locating
 
-// A site's outliers, kept from an earlier pick. They stay right as groups split, unless a clue
-// changes, but there may by now be a shorter list. With no uses left, they mean nothing.
-type Kept { outliers: List<Int> = [], uses_left: Size = 0 }
-
-// Uses the kept outliers, or else finds them afresh. A list is used until that has cost as much as
-// finding it did, and isn't kept for fewer than `min_uses`.
-fn Network.gain(
-  self,
-  site: Int,
-  signatures: Signatures,
-  sizes: [Size],
-  edit kept: Kept,
-  min_uses: Size,
-) -> PairCount {
-  proved require @sites.has(site), signatures.nodes.size == @node_count, signatures.has_sizes(sizes)
-  proved require @is_current(kept, signatures, site)
-  claim result == @split_count(signatures, site) and @is_current(kept, signatures, site)
-  claim never panics
-  claim terminates
-
-  if kept.uses_left > 0 {
-    kept.uses_left -= 1
-    return @gain_from(kept.outliers, site, signatures, sizes)
-  }
-
-  outliers = @outliers(site, signatures)
-  gain = @gain_from(outliers, site, signatures, sizes)
-  uses = @node_count / max(outliers.size, 1)
-  kept = if uses >= min_uses { Kept { outliers, uses_left: uses } } else { Kept {} }
-  gain
-}
-
 // How many nodes have each label.
 fn Signatures.group_sizes(self) -> List<Size> {
   claim @has_sizes(result)

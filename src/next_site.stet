@@ -223,12 +223,3 @@ fn total_difference(times: [i128]) -> i128 {
 
   total
 }
-
-// How many pairs of these items pass the test.
-pub spec fn pair_count<T: Exact>(items: [T], test: fn(T, T) -> Bool) -> Int {
-  claim 0 <= result <= items.size * items.size
-
-  if items.size == 0 { return 0 }
-  (rest, last) = (items[..items.size - 1], items[items.size - 1])
-  pair_count(rest, test) + rest.count(other => test(other, last))
-}

@@ -2,80 +2,6 @@
 
 part of locating
 
-// Whether the two nodes look alike to the sensors, and wouldn't with one more at the site.
-pub spec fn Network.is_gained(
-  self,
-  sensors: [Int],
-  start: StartTime,
-  site: Int,
-  a: Int,
-  b: Int,
-) -> Bool {
-  @look_alike(sensors, start, a, b) and not @look_alike(sensors + [site], start, a, b)
-}
-
-pub spec fn Network.pairs_gained(self, sensors: [Int], start: StartTime, site: Int) -> Int {
-  opaque
-
-  claim result >= 0
-
-  pair_count(range_list(0, @node_count), (a, b) => @is_gained(sensors, start, site, a, b))
-}
-
-// Whether no sensor hears either node, and their times to the site differ.
-pub spec fn Network.is_unheard_gain(self, sensors: [Int], site: Int, a: Int, b: Int) -> Bool {
-  (every s in sensors { @time(a, s) is none and @time(b, s) is none })
-    and @time(a, site) != @time(b, site)
-}
-
-pub spec fn Network.unheard_pairs_gained(self, sensors: [Int], site: Int) -> Int {
-  opaque
-
-  claim result >= 0
-
-  pair_count(range_list(0, @node_count), (a, b) => @is_unheard_gain(sensors, site, a, b))
-}
-
-// Whether the pick is the lowest of the sites that gain the most, and gains something.
-pub spec fn is_winner(sites: [Int], pick: Int, gain: fn(Int) -> Int) -> Bool {
-  sites.has(pick) and gain(pick) > 0 and every site in sites {
-    gain(site) < gain(pick) or (gain(site) == gain(pick) and pick <= site)
-  }
-}
-
-// Whether the pick is the lowest of the sites that hear some node that the sensors don't.
-pub spec fn Network.is_first_to_hear(self, sensors: [Int], pick: Int) -> Bool {
-  @sites.has(pick) and any node in 0..@node_count {
-    not @is_heard(sensors, node)
-      and @time(node, pick) is not none
-      and every site in @sites { @time(node, site) is none or pick <= site }
-  }
-}
-
-// Whether it's the site that tells apart the most remaining pairs, or the best reference if none
-// tells any apart. Once no pairs remain, it's the first site that hears a node that's still
-// unheard.
-pub spec fn Network.is_best_pick(self, sensors: [Int], start: StartTime, pick: Int) -> Bool {
-  opaque
-  if @are_enough(sensors, start) {
-    @is_first_to_hear(sensors, pick)
-  } else if every site in @sites { @pairs_gained(sensors, start, site) == 0 } {
-    is_winner(@sites, pick, site => @unheard_pairs_gained(sensors, site))
-  } else {
-    is_winner(@sites, pick, site => @pairs_gained(sensors, start, site))
-  }
-}
-
-// Whether each pick is the best one to add to the installed sensors and the picks before it.
-pub spec fn Network.are_greedy_after(
-  self,
-  installed: [Int],
-  picks: [Int],
-  start: StartTime,
-) -> Bool {
-  every at, pick in picks { @is_best_pick(installed + picks[..at], start, pick) }
-}
-
 // These only affect time and memory.
 type Tuning {
   // How many sites to try one by one before scoring the rest on every core.
@@ -141,63 +67,6 @@ fn Network.site_for_unheard(self, signatures: Signatures) -> Int? {
   @sites.first_where(site => @travel_time(node, site) is not none)
 }
 
-// A new sensor changes a site's clue only for nodes that the site hears, and that have just got a
-// reference to measure it against. Then its gain may grow by their pairs, and its outliers change.
-fn Network.allow_for_new_references(
-  self,
-  before: Signatures,
-  sensor: Int,
-  after: Signatures,
-  edit gains: List<PairCount>,
-  edit kept: List<Kept>,
-) {
-  proved require @are_true(before), @sites.has(sensor), is_split_by(self, sensor, before, after)
-  proved require @are_bounds(before, gains), @are_current(kept, before)
-  claim @are_bounds(after, gains) and @are_current(kept, after)
-  claim never panics
-  claim terminates
-
-  newly_heard = all_nodes(@node_count).filter(node => {
-    before.start is :unknown
-      and before.nodes[node].reference is none
-      and after.nodes[node].reference is not none
-  })
-
-  counts = @heard_counts(newly_heard)
-  for at, site in @sites {
-    invariant gains.size == @sites.size and every i, each in @sites {
-      if i < at { @split_count(after, each) <= gains[i] } else { gains[i] == (old gains)[i] }
-    }
-
-    invariant kept.size == @sites.size and every i, each in @sites {
-      @is_current(kept[i], if i < at { after } else { before }, each)
-    }
-
-    count = counts[at]
-    prove count
-      == range_list(0, @node_count).count(node => @clue_may_change(before, after, site, node))
-    proof sensor_adds_few_splits(self, sensor, before, after, site)
-    proof sensor_keeps_outliers(self, sensor, before, after, site, kept[at])
-    if count > 0 {
-      gains[at] = min(gains[at] + count * count, @node_count * @node_count)
-      kept[at] = Kept {}
-    }
-  }
-}
-
-// How many of these nodes each site hears.
-fn Network.heard_counts(self, nodes: [Int]) -> List<Int> {
-  proved require every node in nodes { 0 <= node < @node_count }
-  claim result.size == @sites.size and every at, site in @sites {
-    result[at] == nodes.count(node => @time(node, site) is not none)
-  }
-
-  claim never panics
-  claim terminates
-
-  parallel.map(@sites, site => nodes.count(node => @travel_time(node, site) is not none))
-}
-
 // The best site, or else the best reference.
 fn Network.best_pick(
   self,
@@ -227,8 +96,6 @@ fn Network.best_pick(
   proof sensor_gains_nothing(self, signatures.sensors, signatures.start, pick)
   pick
 }
-
-type PairCount = Int where 0 <= it <= 1 << 60
 
 // The site that tells apart the most pairs that still look alike, unless none tells any apart.
 // `gains` has an upper bound on each site's gain. So a site needn't be scored again if another is
@@ -330,86 +197,6 @@ fn find_leader(gains: [PairCount]) -> Int? {
 
   leader = try gains.find_min_by(gain => -gain)
   if gains[leader] > 0 { leader } else { none }
-}
-
-// When the start is unknown, nodes that no sensor hears yet may need two sensors to tell them
-// apart, so that no site gains anything alone. This is the first of the two.
-fn Network.best_reference(self, signatures: Signatures) -> Int {
-  proved require @are_true(signatures), not @are_enough(signatures.sensors, signatures.start)
-  proved require every site in @sites { @split_count(signatures, site) == 0 }
-  claim is_winner(@sites, result, site => @unheard_pairs_gained(signatures.sensors, site))
-  claim never panics
-  claim terminates
-
-  unheard = signatures.unheard()
-  gains = parallel.map(@sites, site => @unequal_times(unheard, site))
-  prove every at, site in @sites {
-    gains[at] == @unheard_pairs_gained(signatures.sensors, site)
-  } by {
-    unheard_pairs_are_gained(self, signatures, site)
-  }
-
-  if find_leader(gains) is some(leader) { return @sites[leader] }
-  proof nothing_to_gain(self, signatures)
-  panic("nodes that two sites tell apart differ in their time to one of them")
-}
-
-// How many pairs of these nodes have different times to the site.
-fn Network.unequal_times(self, nodes: [Int], site: Int) -> PairCount {
-  proved require @sites.has(site), are_ascending_nodes(nodes, @node_count)
-  claim result == pair_count(nodes, (a, b) => @time(a, site) != @time(b, site))
-  claim never panics
-  claim terminates
-
-  proof few_nodes_ascend(nodes, @node_count)
-  times: List<Int> = nodes.filter_map(node => @travel_time(node, site).map(time => Int(time)))
-  prove times == nodes.filter_map(node => @plain_time(node, site))
-  proof apart_pairs_are_gaps(
-    nodes,
-    node => @plain_time(node, site),
-    node => @plain_time(node, site),
-    (a, b) => @time(a, site) != @time(b, site),
-  )
-  unequal_pairs(times, nodes.size)
-}
-
-// How many pairs of some nodes have different clues, given the clues of those that have one.
-fn unequal_pairs(take clues: List<Int>, node_count: Size) -> PairCount {
-  proved require clues.size <= node_count <= max_count
-  claim result
-    == (old clues).size * (node_count - (old clues).size) + gap_count(old clues, old clues)
-  claim never panics
-  claim terminates
-
-  clues.sort_by_int(clue => clue)
-  proof order_keeps_gap_count(clues, clues, old clues, old clues)
-  clues.size * (node_count - clues.size) + count_unequal(clues)
-}
-
-// How many pairs of these clues differ. They're in ascending order.
-fn count_unequal(clues: [Int]) -> PairCount {
-  proved require clues.size <= max_count
-  proved require clues.sorted((a, b) => a < b)
-  claim result == gap_count(clues, clues) and result <= clues.size * max_count
-  claim never panics
-  claim terminates
-
-  var pairs = 0, smaller = 0
-  for at in 0..clues.size {
-    // `smaller` is how many clues are less than the previous one.
-    invariant if at == 0 {
-      smaller == 0
-    } else {
-      0 <= smaller < at and every i, clue in clues { (clue < clues[at - 1]) == (i < smaller) }
-    }
-
-    if at > 0 and clues[at] != clues[at - 1] { smaller = at }
-    spec current = clues[at]
-    proof count_of_prefix(clues, smaller, clue => clue < current)
-    pairs += smaller
-  }
-
-  pairs
 }
 
 fn Signatures.unheard(self) -> List<Int> {
