@@ -2,18 +2,8 @@
 
 part of locating
 
-spec fn Signatures.label_of(self, node: Int) -> Int { @nodes.get(node)?.label else -1 }
-
 spec fn Network.key_at(self, signatures: Signatures, site: Int, node: Int) -> (Int, Int?) {
   (signatures.label_of(node), @clue_at(signatures, site, node))
-}
-
-spec fn Signatures.group_size(self, label: Int) -> Int {
-  range_list(0, @nodes.size).count(node => @label_of(node) == label)
-}
-
-spec fn Signatures.has_sizes(self, sizes: [Int]) -> Bool {
-  sizes.size == @nodes.size and every label, size in sizes { size == @group_size(label) }
 }
 
 // Whether the rest of each group all get one clue from the site, and none of these nodes gets it.

@@ -3,10 +3,6 @@
 
 part of locating
 
-spec fn Network.clue_at(self, signatures: Signatures, site: Int, node: Int) -> Int? {
-  (try signatures.nodes.get(node)).clue(signatures.start, @time(node, site))
-}
-
 // Whether the two nodes share a label, and would no longer do so with a sensor at the site.
 spec fn Network.splits(self, signatures: Signatures, site: Int, a: Int, b: Int) -> Bool {
   0 <= a < signatures.nodes.size
@@ -76,14 +72,6 @@ proof fn sensor_adds_few_splits(
     (a, b) => network.splits(before, site, a, b),
     (a, b) => network.splits(after, site, a, b),
   )
-}
-
-spec fn Signatures.is_unheard(self, node: Int) -> Bool {
-  0 <= node < @nodes.size and @nodes[node].reference is none
-}
-
-spec fn Signatures.unheard_nodes(self) -> List<Int> {
-  range_list(0, @nodes.size).filter(node => @is_unheard(node))
 }
 
 proof fn unheard_pairs_are_gained(network: Network, signatures: Signatures, site: Int) {

@@ -3,15 +3,6 @@
 
 part of locating
 
-// Whether these are the signatures that their sensors give, and those are at permitted sites.
-spec fn Network.are_true(self, signatures: Signatures) -> Bool {
-  @has_signatures(signatures.sensors, signatures) and is_subset(signatures.sensors, @sites)
-}
-
-spec fn Signatures.label_count(self) -> Int {
-  range_list(0, @nodes.size).count(node => @nodes[node].label == node)
-}
-
 // Whether sensors are enough exactly when they give this many distinct signatures, and none give
 // more.
 spec fn Network.is_goal(self, start: StartTime, goal: Int) -> Bool {

@@ -2,6 +2,11 @@
 
 part of locating
 
+// Whether these are the signatures that their sensors give, and those are at permitted sites.
+spec fn Network.are_true(self, signatures: Signatures) -> Bool {
+  @has_signatures(signatures.sensors, signatures) and is_subset(signatures.sensors, @sites)
+}
+
 spec fn Network.has_signatures(self, sensors: [Int], signatures: Signatures) -> Bool {
   nodes = signatures.nodes
   nodes.size == @node_count
@@ -47,6 +52,32 @@ spec fn Signatures.has_groups(self, groups: [List<Int>]) -> Bool {
       (@nodes[a].label == @nodes[b].label) == any group in groups { group.has(a) and group.has(b) }
     }
   }
+}
+
+spec fn Signatures.label_of(self, node: Int) -> Int { @nodes.get(node)?.label else -1 }
+
+spec fn Signatures.label_count(self) -> Int {
+  range_list(0, @nodes.size).count(node => @nodes[node].label == node)
+}
+
+spec fn Signatures.group_size(self, label: Int) -> Int {
+  range_list(0, @nodes.size).count(node => @label_of(node) == label)
+}
+
+spec fn Signatures.has_sizes(self, sizes: [Int]) -> Bool {
+  sizes.size == @nodes.size and every label, size in sizes { size == @group_size(label) }
+}
+
+spec fn Signatures.is_unheard(self, node: Int) -> Bool {
+  0 <= node < @nodes.size and @nodes[node].reference is none
+}
+
+spec fn Signatures.unheard_nodes(self) -> List<Int> {
+  range_list(0, @nodes.size).filter(node => @is_unheard(node))
+}
+
+spec fn Network.clue_at(self, signatures: Signatures, site: Int, node: Int) -> Int? {
+  (try signatures.nodes.get(node)).clue(signatures.start, @time(node, site))
 }
 
 spec fn Signature.key(self, start: StartTime, time: TravelTime?) -> (Int, Int?) {

@@ -5,31 +5,6 @@
 
 part of locating
 
-// How many nodes have each label.
-fn Signatures.group_sizes(self) -> List<Size> {
-  claim @has_sizes(result)
-  claim never panics
-  claim terminates
-
-  var sizes: List<Size> = List.filled(@nodes.size, 0)
-  for node, signature in @nodes {
-    invariant sizes.size == @nodes.size and every label, size in sizes {
-      size == range_list(0, node).count(each => @label_of(each) == label) and size <= node
-    }
-
-    sizes[signature.label] += 1
-  }
-
-  sizes
-}
-
-fn Network.clue(self, signatures: Signatures, site: Int, node: Int) -> Int? {
-  proved require @sites.has(site), 0 <= node < signatures.nodes.size == @node_count
-  claim result == @clue_at(signatures, site, node)
-
-  signatures.nodes[node].clue(signatures.start, @travel_time(node, site))
-}
-
 fn Network.outliers(self, site: Int, signatures: Signatures) -> List<Int> {
   proved require @sites.has(site), signatures.nodes.size == @node_count
   claim @are_outliers(result, signatures, site)

@@ -128,6 +128,11 @@ pub spec fn Network.is_lowest_non_site(self, nodes: [Int], node: Int) -> Bool {
     and every other in nodes { @sites.has(other) or node <= other }
 }
 
+fn Network.check_sites(self, nodes: [Int]) fails Problem {
+  refused = nodes.filter(node => not @is_site(node))
+  if refused.min() is some(lowest) { fail :not_a_site(lowest) }
+}
+
 // How long a signal takes by the quickest route, or none if it never gets there.
 pub fn Network.travel_time(self, origin: Int, site: Int) -> TravelTime? {
   require 0 <= origin < @node_count, @is_site(site)

@@ -79,7 +79,7 @@ pub fn Network.locate(self, readings: [Reading], tolerance: Int, started_at: Int
 
 fn Network.check_readings(self, readings: [Reading], tolerance: Int) fails Problem {
   if tolerance < 0 { fail :negative_tolerance }
-  @check_sensors(readings.map(reading => reading.site))
+  @check_sites(readings.map(reading => reading.site))
 }
 
 // The nodes that fit the readings, and the same nodes with their possible starts.

@@ -198,9 +198,3 @@ fn find_leader(gains: [PairCount]) -> Int? {
   leader = try gains.find_min_by(gain => -gain)
   if gains[leader] > 0 { leader } else { none }
 }
-
-fn Signatures.unheard(self) -> List<Int> {
-  claim result == @unheard_nodes() and are_ascending_nodes(result, @nodes.size)
-
-  all_nodes(@nodes.size).filter(node => @nodes[node].reference is none)
-}

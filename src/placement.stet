@@ -42,7 +42,7 @@ pub fn Network.place_more_sensors(self, installed: [Int], start: StartTime) -> P
   claim never panics except ["deep recursion"]
   claim terminates
 
-  @check_sensors(installed)
+  @check_sites(installed)
   var in_order = installed.sorted()
   in_order.dedup()
   @placement_from(in_order, start)
@@ -122,10 +122,4 @@ fn Network.without_redundant(
   kept_later = @without_redundant(later, others.with_sensors(self, kept), goal, unheard)
   proof halves_are_needed(self, others.sensors, later, kept, kept_later, others.start)
   kept + kept_later
-}
-
-fn Signatures.distinct_count(self) -> Int {
-  claim result == @label_count()
-
-  all_nodes(@nodes.size).count(node => @nodes[node].label == node)
 }

@@ -90,16 +90,11 @@ pub fn Network.look_alikes(self, sensors: [Int], start: StartTime) -> List<List<
   claim never panics
   claim terminates
 
-  @check_sensors(sensors)
+  @check_sites(sensors)
   signatures = @signatures(sensors, start)
   groups = signatures.groups()
   proof groups_are_look_alikes(self, signatures, groups)
   groups
-}
-
-fn Network.check_sensors(self, sensors: [Int]) fails Problem {
-  refused = sensors.filter(sensor => not @is_site(sensor))
-  if refused.min() is some(lowest) { fail :not_a_site(lowest) }
 }
 
 // A node's signature, in a form whose size doesn't grow with the number of sensors.
@@ -159,6 +154,13 @@ fn Signature.clue(self, start: StartTime, travel_time: TravelTime?) -> Int? {
     :known => time
     :unknown => time - (@reference else time)
   }
+}
+
+fn Network.clue(self, signatures: Signatures, site: Int, node: Int) -> Int? {
+  proved require @sites.has(site), 0 <= node < signatures.nodes.size == @node_count
+  claim result == @clue_at(signatures, site, node)
+
+  signatures.nodes[node].clue(signatures.start, @travel_time(node, site))
 }
 
 fn Signatures.with_sensor(self, network: Network, sensor: Int) -> Signatures {
@@ -230,4 +232,36 @@ fn Signatures.groups(self) -> List<List<Int>> {
   }
 
   by_label.filter(group => group.size > 1)
+}
+
+// How many nodes have each label.
+fn Signatures.group_sizes(self) -> List<Size> {
+  claim @has_sizes(result)
+  claim never panics
+  claim terminates
+
+  var sizes: List<Size> = List.filled(@nodes.size, 0)
+  for node, signature in @nodes {
+    invariant sizes.size == @nodes.size and every label, size in sizes {
+      size == range_list(0, node).count(each => @label_of(each) == label) and size <= node
+    }
+
+    sizes[signature.label] += 1
+  }
+
+  sizes
+}
+
+// How many different signatures the nodes have.
+fn Signatures.distinct_count(self) -> Int {
+  claim result == @label_count()
+
+  all_nodes(@nodes.size).count(node => @nodes[node].label == node)
+}
+
+// The nodes that no sensor hears, in ascending order.
+fn Signatures.unheard(self) -> List<Int> {
+  claim result == @unheard_nodes() and are_ascending_nodes(result, @nodes.size)
+
+  all_nodes(@nodes.size).filter(node => @nodes[node].reference is none)
 }
