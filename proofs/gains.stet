@@ -17,12 +17,8 @@ spec fn Network.are_outliers(self, nodes: [Int], signatures: Signatures, site: I
   }
 }
 
-spec fn Network.is_current(self, kept: Kept, signatures: Signatures, site: Int) -> Bool {
-  kept.uses_left == 0 or @are_outliers(kept.outliers, signatures, site)
-}
-
-spec fn Network.are_current(self, kept: [Kept], signatures: Signatures) -> Bool {
-  kept.size == @sites.size and every at, site in @sites { @is_current(kept[at], signatures, site) }
+spec fn Network.outliers_hold(self, memory: SiteMemory, signatures: Signatures, site: Int) -> Bool {
+  memory.uses_left == 0 or @are_outliers(memory.outliers, signatures, site)
 }
 
 proof fn sensor_keeps_outliers(
@@ -31,14 +27,14 @@ proof fn sensor_keeps_outliers(
   before: Signatures,
   after: Signatures,
   site: Int,
-  kept: Kept,
+  memory: SiteMemory,
 ) {
   require before.nodes.size == network.node_count, is_split_by(network, sensor, before, after)
-  require network.is_current(kept, before, site)
+  require network.outliers_hold(memory, before, site)
   claim if range_list(0, network.node_count)
         .count(node => network.clue_may_change(before, after, site, node))
       == 0 {
-    network.is_current(kept, after, site)
+    network.outliers_hold(memory, after, site)
   }
 
   if range_list(0, network.node_count)

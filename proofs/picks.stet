@@ -19,9 +19,24 @@ spec fn Network.split_count(self, signatures: Signatures, site: Int) -> Int {
   pair_count(range_list(0, @node_count), (a, b) => @splits(signatures, site, a, b))
 }
 
-spec fn Network.are_bounds(self, signatures: Signatures, gains: [Int]) -> Bool {
-  gains.size == @sites.size
-    and every at, site in @sites { @split_count(signatures, site) <= gains[at] }
+// Whether the site's bound isn't too low, and any outliers that are remembered are still right.
+spec fn Network.memory_holds(self, memory: SiteMemory, signatures: Signatures, site: Int) -> Bool {
+  @split_count(signatures, site) <= memory.bound and @outliers_hold(memory, signatures, site)
+}
+
+spec fn Network.memories_hold(self, memories: [SiteMemory], signatures: Signatures) -> Bool {
+  memories.size == @sites.size
+    and every at, site in @sites { @memory_holds(memories[at], signatures, site) }
+}
+
+// Whether the round has a signature for each node, and the sizes of their groups.
+spec fn Network.is_round(self, round: Round) -> Bool {
+  round.signatures.nodes.size == @node_count and round.signatures.has_sizes(round.group_sizes)
+}
+
+// Whether some site gains just this many pairs, unless it's 0.
+spec fn Network.is_some_gain(self, signatures: Signatures, gain: Int) -> Bool {
+  gain == 0 or any site in @sites { @split_count(signatures, site) == gain }
 }
 
 proof fn splits_are_gained(network: Network, signatures: Signatures, site: Int) {

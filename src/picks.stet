@@ -6,9 +6,12 @@ part of locating
 type Tuning {
   // How many sites to try one by one before scoring the rest on every core.
   tries: Size = 16,
-  // A site's outliers are kept only if they're at most one in this many of the nodes.
+  // A site's outliers are remembered only if they're at most one in this many of the nodes.
   min_uses: Size = 16,
 }
+
+// What stays the same while the sites are scored for one pick.
+type Round { signatures: read Signatures, group_sizes: List<Size>, tuning: Tuning }
 
 // Adds the best site until the nodes have `goal` distinct signatures, and then one more if that's
 // needed to hear all that can be heard. It goes on from the signatures that the installed sensors
@@ -22,26 +25,24 @@ fn Network.pick_sensors(self, installed: Signatures, goal: Int, tuning: Tuning) 
   claim terminates
 
   var sensors = List<Int>(), signatures = installed
-  var gains: List<PairCount> = List.filled(@sites.size, @node_count * @node_count)
-  var kept = List.filled(@sites.size, Kept {})
+  var memories = List.filled(@sites.size, SiteMemory { bound: @node_count * @node_count })
   while signatures.distinct_count() < goal {
     invariant signatures.start == installed.start
       and signatures.sensors == installed.sensors + sensors
       and @are_true(signatures)
 
-    // Each pick so far was the best, no remembered gain is too low, and no kept list is wrong.
+    // Each pick so far was the best, and nothing that's remembered is wrong.
     invariant @are_greedy_after(installed.sensors, sensors, installed.start)
-      and @are_bounds(signatures, gains)
-      and @are_current(kept, signatures)
+      and @memories_hold(memories, signatures)
 
     // No site is picked twice.
     decreases @sites.count(site => not sensors.has(site))
 
-    sensor = @best_pick(signatures, edit gains, edit kept, tuning)
+    sensor = @best_pick(signatures, edit memories, tuning)
     sensors.push(sensor)
     after = signatures.with_sensor(self, sensor)
     proof sensor_keeps_signatures(self, signatures.sensors, sensor, signatures, after)
-    @allow_for_new_references(signatures, sensor, after, edit gains, edit kept)
+    @allow_for_new_references(signatures, sensor, after, edit memories)
     signatures = after
   }
 
@@ -71,17 +72,13 @@ fn Network.site_for_unheard(self, signatures: Signatures) -> Int? {
 fn Network.best_pick(
   self,
   signatures: Signatures,
-  edit gains: List<PairCount>,
-  edit kept: List<Kept>,
+  edit memories: List<SiteMemory>,
   tuning: Tuning,
 ) -> Int {
-  proved require @are_true(signatures),
-    @are_bounds(signatures, gains),
-    @are_current(kept, signatures)
+  proved require @are_true(signatures), @memories_hold(memories, signatures)
   proved require not @are_enough(signatures.sensors, signatures.start)
   claim @is_best_pick(signatures.sensors, signatures.start, result)
-    and @are_bounds(signatures, gains)
-    and @are_current(kept, signatures)
+    and @memories_hold(memories, signatures)
   claim @sites.has(result) and not signatures.sensors.has(result)
   claim never panics
   claim terminates
@@ -92,109 +89,93 @@ fn Network.best_pick(
     splits_are_gained(self, signatures, site)
   }
 
-  pick = @best_site(signatures, edit gains, edit kept, tuning) else @best_reference(signatures)
+  round = Round { signatures, group_sizes: signatures.group_sizes(), tuning }
+  pick = @best_site(round, edit memories) else @best_reference(signatures)
   proof sensor_gains_nothing(self, signatures.sensors, signatures.start, pick)
   pick
 }
 
-// The site that tells apart the most pairs that still look alike, unless none tells any apart.
-// `gains` has an upper bound on each site's gain. So a site needn't be scored again if another is
-// known to beat its bound.
-fn Network.best_site(
-  self,
-  signatures: Signatures,
-  edit gains: List<PairCount>,
-  edit kept: List<Kept>,
-  tuning: Tuning,
-) -> Int? {
-  proved require signatures.nodes.size == @node_count,
-    @are_bounds(signatures, gains),
-    @are_current(kept, signatures)
-  claim @are_bounds(signatures, gains) and @are_current(kept, signatures)
+// The site that tells apart the most pairs that still look alike, unless none tells any apart. A
+// site needn't be scored again if another is known to beat its bound.
+fn Network.best_site(self, round: Round, edit memories: List<SiteMemory>) -> Int? {
+  proved require @is_round(round), @memories_hold(memories, round.signatures)
+  claim @memories_hold(memories, round.signatures)
   claim if result is some(pick) {
-    is_winner(@sites, pick, site => @split_count(signatures, site))
+    is_winner(@sites, pick, site => @split_count(round.signatures, site))
   } else {
-    every site in @sites { @split_count(signatures, site) == 0 }
+    every site in @sites { @split_count(round.signatures, site) == 0 }
   }
 
   claim never panics
   claim terminates
 
-  sizes = signatures.group_sizes()
-  var most_seen = 0
-  for _ in 0..tuning.tries {
-    invariant @are_bounds(signatures, gains) and @are_current(kept, signatures)
-    invariant most_seen == 0 or any site in @sites { @split_count(signatures, site) == most_seen }
+  // Each try scans all the bounds, which is several times as quick in a list of their own.
+  var bounds = bounds_of(memories), most_seen = 0
+  for _ in 0..round.tuning.tries {
+    invariant @memories_hold(memories, round.signatures) and bounds == bounds_of(memories)
+    invariant @is_some_gain(round.signatures, most_seen)
 
-    leader = try find_leader(gains)
-    gain = @gain(@sites[leader], signatures, sizes, edit kept[leader], tuning.min_uses)
-    if gain == gains[leader] { return @sites[leader] }
-    gains[leader] = gain
+    leader = try find_leader(bounds)
+    @rescore(@sites[leader], round, edit memories[leader])
+    gain = memories[leader].bound
+    if gain == bounds[leader] { return @sites[leader] }
+    bounds[leader] = gain
     most_seen = max(most_seen, gain)
   }
 
-  // The tries may all have gone to the branch that just got a sensor, and found no gain to beat.
-  // Sites with kept outliers are quick to score, so they go first, and rule out most of the others.
-  is_quick = kept.map(each => each.uses_left > 0)
-  is_slow = is_quick.map(each => not each)
-  most_seen = @score_sites(is_quick, most_seen, signatures, sizes, edit gains, edit kept, tuning)
-  _ = @score_sites(is_slow, most_seen, signatures, sizes, edit gains, edit kept, tuning)
-  @sites[try find_leader(gains)]
+  @rescore_contenders(most_seen, round, edit memories)
+  @sites[try find_leader(bounds_of(memories))]
 }
 
-// Scores each chosen site whose bound is at least `most_seen`, on every core. Returns the most that
-// has now been seen.
-fn Network.score_sites(
-  self,
-  is_chosen: [Bool],
-  most_seen: Int,
-  signatures: Signatures,
-  sizes: [Size],
-  edit gains: List<PairCount>,
-  edit kept: List<Kept>,
-  tuning: Tuning,
-) -> Int {
-  proved require is_chosen.size == @sites.size, signatures.nodes.size == @node_count
-  proved require signatures.has_sizes(sizes)
-  proved require @are_bounds(signatures, gains), @are_current(kept, signatures)
-  claim @are_bounds(signatures, gains) and @are_current(kept, signatures)
+// Scores, on every core, each site that might still gain the most. Some site is known to gain
+// `most_seen`, unless that's 0.
+fn Network.rescore_contenders(self, most_seen: Int, round: Round, edit memories: List<SiteMemory>) {
+  proved require @is_round(round), @memories_hold(memories, round.signatures)
+  proved require @is_some_gain(round.signatures, most_seen)
+  claim @memories_hold(memories, round.signatures)
+
+  // Each bound is exact, or some site is known to beat it.
   claim every at, site in @sites {
-    if is_chosen[at] {
-      gains[at] < most_seen or gains[at] == @split_count(signatures, site)
-    } else {
-      gains[at] == (old gains)[at]
-    }
+    memories[at].bound == @split_count(round.signatures, site)
+      or any other in @sites { memories[at].bound < @split_count(round.signatures, other) }
   }
 
-  claim result >= most_seen
-  claim result == most_seen or any site in @sites { @split_count(signatures, site) == result }
   claim never panics
   claim terminates
 
+  // The tries may all have gone to the branch that just got a sensor, and found no gain to beat.
+  // Sites with remembered outliers are quick to score, so they go first, and rule out most others.
+  is_quick = memories.map(memory => memory.has_outliers())
   parallel.each_index(@sites.size, at => {
-    if is_chosen[at] and gains[at] >= most_seen {
-      gains[at] = @gain(@sites[at], signatures, sizes, edit kept[at], tuning.min_uses)
+    if is_quick[at] and memories[at].bound >= most_seen {
+      @rescore(@sites[at], round, edit memories[at])
     }
   })
 
-  var most = most_seen
-  for at, gain in gains {
-    if is_chosen[at] { most = max(most, gain) }
+  var to_beat = most_seen
+  for at, memory in memories {
+    invariant to_beat >= most_seen and @is_some_gain(round.signatures, to_beat)
+
+    if is_quick[at] { to_beat = max(to_beat, memory.bound) }
   }
 
-  most
+  parallel.each_index(@sites.size, at => {
+    if not is_quick[at] and memories[at].bound >= to_beat {
+      @rescore(@sites[at], round, edit memories[at])
+    }
+  })
 }
 
-// The position of the first of the largest gains, unless nothing is gained.
-fn find_leader(gains: [PairCount]) -> Int? {
+// The position of the first of the largest counts, unless they're all 0.
+fn find_leader(counts: [PairCount]) -> Int? {
   claim if result is some(leader) {
-    0 <= leader < gains.size and gains[leader] > 0 and every at, gain in gains {
-      gain < gains[leader] or (gain == gains[leader] and leader <= at)
+    0 <= leader < counts.size and counts[leader] > 0 and every at, count in counts {
+      count < counts[leader] or (count == counts[leader] and leader <= at)
     }
   } else {
-    every gain in gains { gain == 0 }
+    every count in counts { count == 0 }
   }
 
-  leader = try gains.find_min_by(gain => -gain)
-  if gains[leader] > 0 { leader } else { none }
+  leader = try counts.find_min_by(count => -count)
+  if counts[leader] > 0 { leader } else { none }
 }

@@ -172,6 +172,7 @@ fn Signatures.with_sensor(self, network: Network, sensor: Int) -> Signatures {
   // Most nodes get the same clue as the lowest one that looks like them, and so keep their label.
   // Only the others have to be looked up here.
   var labels = Map<(Int, Int?), Int>(), nodes = List<Signature>()
+  nodes.reserve(@nodes.size)
   for node, signature in @nodes {
     invariant nodes.size == node
 

@@ -2,36 +2,43 @@
 
 part of locating
 
-// A site's outliers, kept from an earlier pick. They stay right as groups split, unless a clue
-// changes, but there may by now be a shorter list. With no uses left, they mean nothing.
-type Kept { outliers: List<Int> = [], uses_left: Size = 0 }
+type SiteMemory {
+  // The site's gain is no more than this. It's exact when the site has just been scored.
+  bound: PairCount,
+  // The site's outliers at an earlier pick. They stay right as groups split, unless a clue changes,
+  // but there may by now be a shorter list. With no uses left, they mean nothing.
+  outliers: List<Int> = [],
+  uses_left: Size = 0,
+}
 
-// Uses the kept outliers, or else finds them afresh. A list is used until that has cost as much as
-// finding it did, and isn't kept for fewer than `min_uses`.
-fn Network.gain(
-  self,
-  site: Int,
-  signatures: Signatures,
-  sizes: [Size],
-  edit kept: Kept,
-  min_uses: Size,
-) -> PairCount {
-  proved require @sites.has(site), signatures.nodes.size == @node_count, signatures.has_sizes(sizes)
-  proved require @is_current(kept, signatures, site)
-  claim result == @split_count(signatures, site) and @is_current(kept, signatures, site)
+fn SiteMemory.has_outliers(self) -> Bool { @uses_left > 0 }
+
+fn bounds_of(memories: [SiteMemory]) -> List<PairCount> { memories.map(memory => memory.bound) }
+
+// Makes the site's bound its exact gain, from the remembered outliers or else from fresh ones. A
+// list is used until that has cost as much as finding it did, and isn't remembered for fewer than
+// `min_uses`.
+fn Network.rescore(self, site: Int, round: Round, edit memory: SiteMemory) {
+  proved require @sites.has(site), @is_round(round), @memory_holds(memory, round.signatures, site)
+  claim memory.bound == @split_count(round.signatures, site)
+    and @memory_holds(memory, round.signatures, site)
   claim never panics
   claim terminates
 
-  if kept.uses_left > 0 {
-    kept.uses_left -= 1
-    return @gain_from(kept.outliers, site, signatures, sizes)
+  if memory.has_outliers() {
+    memory.uses_left -= 1
+    memory.bound = @gain_from(memory.outliers, site, round.signatures, round.group_sizes)
+    return
   }
 
-  outliers = @outliers(site, signatures)
-  gain = @gain_from(outliers, site, signatures, sizes)
+  outliers = @outliers(site, round.signatures)
+  bound = @gain_from(outliers, site, round.signatures, round.group_sizes)
   uses = @node_count / max(outliers.size, 1)
-  kept = if uses >= min_uses { Kept { outliers, uses_left: uses } } else { Kept {} }
-  gain
+  memory = if uses >= round.tuning.min_uses {
+    SiteMemory { bound, outliers, uses_left: uses }
+  } else {
+    SiteMemory { bound }
+  }
 }
 
 // A new sensor changes a site's clue only for nodes that the site hears, and that have just got a
@@ -41,12 +48,11 @@ fn Network.allow_for_new_references(
   before: Signatures,
   sensor: Int,
   after: Signatures,
-  edit gains: List<PairCount>,
-  edit kept: List<Kept>,
+  edit memories: List<SiteMemory>,
 ) {
   proved require @are_true(before), @sites.has(sensor), is_split_by(self, sensor, before, after)
-  proved require @are_bounds(before, gains), @are_current(kept, before)
-  claim @are_bounds(after, gains) and @are_current(kept, after)
+  proved require @memories_hold(memories, before)
+  claim @memories_hold(memories, after)
   claim never panics
   claim terminates
 
@@ -56,24 +62,21 @@ fn Network.allow_for_new_references(
       and after.nodes[node].reference is not none
   })
 
+  if newly_heard.is_empty() { return }
   counts = @heard_counts(newly_heard)
   for at, site in @sites {
-    invariant gains.size == @sites.size and every i, each in @sites {
-      if i < at { @split_count(after, each) <= gains[i] } else { gains[i] == (old gains)[i] }
-    }
-
-    invariant kept.size == @sites.size and every i, each in @sites {
-      @is_current(kept[i], if i < at { after } else { before }, each)
+    invariant memories.size == @sites.size and every i, each in @sites {
+      @memory_holds(memories[i], if i < at { after } else { before }, each)
     }
 
     count = counts[at]
     prove count
       == range_list(0, @node_count).count(node => @clue_may_change(before, after, site, node))
     proof sensor_adds_few_splits(self, sensor, before, after, site)
-    proof sensor_keeps_outliers(self, sensor, before, after, site, kept[at])
+    proof sensor_keeps_outliers(self, sensor, before, after, site, memories[at])
     if count > 0 {
-      gains[at] = min(gains[at] + count * count, @node_count * @node_count)
-      kept[at] = Kept {}
+      bound = min(memories[at].bound + count * count, @node_count * @node_count)
+      memories[at] = SiteMemory { bound }
     }
   }
 }
