@@ -13,39 +13,26 @@ pub spec fn pair_count<T: Exact>(items: [T], test: fn(T, T) -> Bool) -> Int {
   pair_count(rest, test) + rest.count(other => test(other, last))
 }
 
-// How many pairs of some nodes have different clues, given the clues of those that have one.
-fn unequal_pairs(take clues: List<Int>, node_count: Size) -> PairCount {
-  proved require clues.size <= node_count <= max_count
-  claim result
-    == (old clues).size * (node_count - (old clues).size) + gap_count(old clues, old clues)
-  claim never panics
-  claim terminates
-
-  clues.sort_by_int(clue => clue)
-  proof order_keeps_gap_count(clues, clues, old clues, old clues)
-  clues.size * (node_count - clues.size) + count_unequal(clues)
-}
-
-// How many pairs of these clues differ. They're in ascending order.
-fn count_unequal(clues: [Int]) -> PairCount {
-  proved require clues.size <= max_count
-  proved require clues.sorted((a, b) => a < b)
-  claim result == gap_count(clues, clues) and result <= clues.size * max_count
+// How many pairs of these times differ. They're in ascending order.
+fn count_differing_pairs(times: [Int]) -> PairCount {
+  proved require times.size <= max_count
+  proved require times.sorted((a, b) => a < b)
+  claim result == gap_count(times, times) and result <= times.size * max_count
   claim never panics
   claim terminates
 
   var pairs = 0, smaller = 0
-  for at in 0..clues.size {
-    // `smaller` is how many clues are less than the previous one.
+  for at in 0..times.size {
+    // `smaller` is how many times are less than the previous one.
     invariant if at == 0 {
       smaller == 0
     } else {
-      0 <= smaller < at and every i, clue in clues { (clue < clues[at - 1]) == (i < smaller) }
+      0 <= smaller < at and every i, time in times { (time < times[at - 1]) == (i < smaller) }
     }
 
-    if at > 0 and clues[at] != clues[at - 1] { smaller = at }
-    spec current = clues[at]
-    proof count_of_prefix(clues, smaller, clue => clue < current)
+    if at > 0 and times[at] != times[at - 1] { smaller = at }
+    spec current = times[at]
+    proof count_of_prefix(times, smaller, time => time < current)
     pairs += smaller
   }
 

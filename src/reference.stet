@@ -12,7 +12,7 @@ fn Network.best_reference(self, signatures: Signatures) -> Int {
   claim terminates
 
   unheard = signatures.unheard()
-  gains = parallel.map(@sites, site => @unequal_times(unheard, site))
+  gains = parallel.map(@sites, site => @reference_gain(unheard, site))
   prove every at, site in @sites {
     gains[at] == @unheard_pairs_gained(signatures.sensors, site)
   } by {
@@ -25,14 +25,14 @@ fn Network.best_reference(self, signatures: Signatures) -> Int {
 }
 
 // How many pairs of these nodes have different times to the site.
-fn Network.unequal_times(self, nodes: [Int], site: Int) -> PairCount {
+fn Network.reference_gain(self, nodes: [Int], site: Int) -> PairCount {
   proved require @sites.has(site), are_ascending_nodes(nodes, @node_count)
   claim result == pair_count(nodes, (a, b) => @time(a, site) != @time(b, site))
   claim never panics
   claim terminates
 
   proof few_nodes_ascend(nodes, @node_count)
-  times: List<Int> = nodes.filter_map(node => @travel_time(node, site).map(time => Int(time)))
+  var times: List<Int> = nodes.filter_map(node => @travel_time(node, site).map(time => Int(time)))
   prove times == nodes.filter_map(node => @plain_time(node, site))
   proof apart_pairs_are_gaps(
     nodes,
@@ -40,5 +40,9 @@ fn Network.unequal_times(self, nodes: [Int], site: Int) -> PairCount {
     node => @plain_time(node, site),
     (a, b) => @time(a, site) != @time(b, site),
   )
-  unequal_pairs(times, nodes.size)
+  spec unsorted = times
+  times.sort_by_int(time => time)
+  proof order_keeps_gap_count(times, times, unsorted, unsorted)
+  with_one_unheard = times.size * (nodes.size - times.size)
+  with_one_unheard + count_differing_pairs(times)
 }
