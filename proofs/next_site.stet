@@ -100,20 +100,21 @@ proof fn ends_give_the_score(
   )
 
   spec pairs = pair_count(candidates, (a, b) => network.have_no_overlap(site, tolerance, a, b))
-  claim pairs == earliest.size * (candidates.size - earliest.size) + gap_count(earliest, latest)
+  claim pairs
+    == earliest.size * (candidates.size - earliest.size) + disjoint_count(earliest, latest)
   claim if pairs == 0 and are_all_equal(earliest) and are_all_equal(latest) {
     network.have_one_window(site, tolerance, candidates)
   }
 
   firsts = candidates.filter_map(each => network.first_reading(site, tolerance, each))
   lasts = candidates.filter_map(each => network.last_reading(site, tolerance, each))
-  apart_pairs_are_gaps(
+  apart_pairs_are_disjoint(
     candidates,
     each => network.first_reading(site, tolerance, each),
     each => network.last_reading(site, tolerance, each),
     (a, b) => network.have_no_overlap(site, tolerance, a, b),
   )
-  order_keeps_gap_count(earliest, latest, firsts, lasts)
+  order_keeps_disjoint_count(earliest, latest, firsts, lasts)
   if pairs == 0 and are_all_equal(earliest) and are_all_equal(latest) {
     equal_ends_are_one_window(network, site, candidates, tolerance)
   }

@@ -3,33 +3,33 @@
 part of locating
 
 // How many ways there are to take an end and a beginning that's after it.
-spec fn gap_count<T: Exact + Ordered>(beginnings: [T], ends: [T]) -> Int {
+spec fn disjoint_count<T: Exact + Ordered>(beginnings: [T], ends: [T]) -> Int {
   beginnings.sum(beginning => ends.count(end => end < beginning))
 }
 
-proof fn order_keeps_gap_count<T: Exact + Ordered>(
+proof fn order_keeps_disjoint_count<T: Exact + Ordered>(
   beginnings: [T],
   ends: [T],
   other_beginnings: [T],
   other_ends: [T],
 ) {
   require is_permutation(beginnings, other_beginnings), is_permutation(ends, other_ends)
-  claim gap_count(beginnings, ends) == gap_count(other_beginnings, other_ends)
+  claim disjoint_count(beginnings, ends) == disjoint_count(other_beginnings, other_ends)
 }
 
-proof fn gaps_of_one_more<T: Exact + Ordered>(beginnings: [T], ends: [T], first: T, last: T) {
+proof fn one_more_span<T: Exact + Ordered>(beginnings: [T], ends: [T], first: T, last: T) {
   require not (last < first)
-  claim gap_count(beginnings + [first], ends + [last])
-    == gap_count(beginnings, ends)
+  claim disjoint_count(beginnings + [first], ends + [last])
+    == disjoint_count(beginnings, ends)
       + ends.count(end => end < first)
       + beginnings.count(beginning => last < beginning)
 
-  gaps_of_one_more_end(beginnings, ends, last)
+  one_more_end(beginnings, ends, last)
 }
 
-proof fn gaps_of_one_more_end<T: Exact + Ordered>(beginnings: [T], ends: [T], last: T) {
-  claim gap_count(beginnings, ends + [last])
-    == gap_count(beginnings, ends) + beginnings.count(beginning => last < beginning)
+proof fn one_more_end<T: Exact + Ordered>(beginnings: [T], ends: [T], last: T) {
+  claim disjoint_count(beginnings, ends + [last])
+    == disjoint_count(beginnings, ends) + beginnings.count(beginning => last < beginning)
 }
 
 // Each item has a span from `first` to `last`, or none. Two items are apart if only one has a span,
@@ -58,7 +58,7 @@ spec fn means_no_overlap<U: Exact, T: Exact + Ordered>(
     }
 }
 
-proof fn apart_pairs_are_gaps<U: Exact, T: Exact + Ordered>(
+proof fn apart_pairs_are_disjoint<U: Exact, T: Exact + Ordered>(
   items: [U],
   first: fn(U) -> T?,
   last: fn(U) -> T?,
@@ -67,14 +67,14 @@ proof fn apart_pairs_are_gaps<U: Exact, T: Exact + Ordered>(
   require means_no_overlap(items, first, last, are_apart)
   claim pair_count(items, are_apart)
     == items.filter_map(first).size * (items.size - items.filter_map(first).size)
-      + gap_count(items.filter_map(first), items.filter_map(last))
+      + disjoint_count(items.filter_map(first), items.filter_map(last))
 
   if items.size == 0 { return }
   (rest, item) = (items[..items.size - 1], items[items.size - 1])
-  apart_pairs_are_gaps(rest, first, last, are_apart)
+  apart_pairs_are_disjoint(rest, first, last, are_apart)
   apart_from_one(items, items.size - 1, item, first, last, are_apart)
   if first(item) is some(beginning) and last(item) is some(end) {
-    gaps_of_one_more(rest.filter_map(first), rest.filter_map(last), beginning, end)
+    one_more_span(rest.filter_map(first), rest.filter_map(last), beginning, end)
   }
 }
 
@@ -179,27 +179,31 @@ proof fn pairs_agree<T: Exact>(items: [T], one: fn(T, T) -> Bool, other: fn(T, T
 
 proof fn pairs_of_filtered<T: Exact>(
   items: [T],
-  is_kept: fn(T) -> Bool,
+  is_included: fn(T) -> Bool,
   test: fn(T, T) -> Bool,
   whole_test: fn(T, T) -> Bool,
 ) {
   require every a in items {
     every b in items {
-      whole_test(a, b) == (is_kept(a) and is_kept(b) and test(a, b))
+      whole_test(a, b) == (is_included(a) and is_included(b) and test(a, b))
     }
   }
 
-  claim pair_count(items, whole_test) == pair_count(items.filter(is_kept), test)
+  claim pair_count(items, whole_test) == pair_count(items.filter(is_included), test)
 
   if items.size == 0 { return }
   (rest, last) = (items[..items.size - 1], items[items.size - 1])
-  pairs_of_filtered(rest, is_kept, test, whole_test)
+  pairs_of_filtered(rest, is_included, test, whole_test)
   prove identical(
-    items.filter(is_kept),
-    rest.filter(is_kept) + if is_kept(last) { [last] } else { [] },
+    items.filter(is_included),
+    rest.filter(is_included) + if is_included(last) { [last] } else { [] },
   )
   prove rest.count(other => whole_test(other, last))
-    == if is_kept(last) { rest.filter(is_kept).count(other => test(other, last)) } else { 0 }
+    == if is_included(last) {
+      rest.filter(is_included).count(other => test(other, last))
+    } else {
+      0
+    }
 }
 
 // If two tests only differ on the pairs with one node, so do their counts.

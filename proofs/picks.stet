@@ -40,7 +40,7 @@ spec fn Network.is_some_gain(self, signatures: Signatures, gain: Int) -> Bool {
 }
 
 proof fn splits_are_gained(network: Network, signatures: Signatures, site: Int) {
-  require network.are_true(signatures)
+  require network.match_their_sensors(signatures)
   claim network.split_count(signatures, site)
     == network.pairs_gained(signatures.sensors, signatures.start, site)
 
@@ -75,7 +75,7 @@ proof fn sensor_adds_few_splits(
   after: Signatures,
   site: Int,
 ) {
-  require network.are_true(before), is_split_by(network, sensor, before, after)
+  require network.match_their_sensors(before), is_split_by(network, sensor, before, after)
 
   spec count = range_list(0, network.node_count)
     .count(node => network.clue_may_change(before, after, site, node))
@@ -90,7 +90,7 @@ proof fn sensor_adds_few_splits(
 }
 
 proof fn unheard_pairs_are_gained(network: Network, signatures: Signatures, site: Int) {
-  require network.are_true(signatures)
+  require network.match_their_sensors(signatures)
   claim network.unheard_pairs_gained(signatures.sensors, site) == pair_count(
     signatures.unheard_nodes(),
     (a, b) => network.time(a, site) != network.time(b, site),
@@ -124,7 +124,7 @@ proof fn sensor_gains_nothing(network: Network, sensors: [Int], start: StartTime
 
 // If no site gains anything, even as a reference, the sensors are already enough.
 proof fn nothing_to_gain(network: Network, signatures: Signatures) {
-  require network.are_true(signatures)
+  require network.match_their_sensors(signatures)
   require every site in network.sites {
     network.split_count(signatures, site) == 0
       and network.unheard_pairs_gained(signatures.sensors, site) == 0
@@ -161,7 +161,7 @@ proof fn nothing_to_gain(network: Network, signatures: Signatures) {
 }
 
 proof fn unsplit_pair_looks_alike(network: Network, signatures: Signatures, a: Int, b: Int) {
-  require network.are_true(signatures), 0 <= b < a < network.node_count
+  require network.match_their_sensors(signatures), 0 <= b < a < network.node_count
   require network.look_alike(signatures.sensors, signatures.start, a, b)
   require every site in network.sites {
     not network.splits(signatures, site, b, a)

@@ -8,7 +8,7 @@ part of locating
 spec fn Network.is_goal(self, start: StartTime, goal: Int) -> Bool {
   opaque
   every signatures: Signatures {
-    if signatures.start == start and @are_true(signatures) {
+    if signatures.start == start and @match_their_sensors(signatures) {
       signatures.label_count() <= goal
         and (signatures.label_count() == goal) == @are_enough(signatures.sensors, start)
     }
@@ -75,7 +75,7 @@ proof fn all_sites_set_the_goal(network: Network, at_best: Signatures) {
   claim network.is_goal(at_best.start, at_best.label_count())
 
   prove every signatures: Signatures {
-    if signatures.start == at_best.start and network.are_true(signatures) {
+    if signatures.start == at_best.start and network.match_their_sensors(signatures) {
       signatures.label_count() <= at_best.label_count()
         and (signatures.label_count() == at_best.label_count())
           == network.are_enough(signatures.sensors, at_best.start)
@@ -87,7 +87,7 @@ proof fn all_sites_set_the_goal(network: Network, at_best: Signatures) {
 }
 
 proof fn groups_are_look_alikes(network: Network, signatures: Signatures, groups: [List<Int>]) {
-  require network.are_true(signatures), signatures.has_groups(groups)
+  require network.match_their_sensors(signatures), signatures.has_groups(groups)
   claim network.lists_look_alikes(signatures.sensors, signatures.start, groups)
 
   // If there's a group, its first two nodes look alike.
@@ -99,13 +99,13 @@ proof fn groups_are_look_alikes(network: Network, signatures: Signatures, groups
 }
 
 proof fn unheard_nodes_are_listed(network: Network, signatures: Signatures) {
-  require network.are_true(signatures)
+  require network.match_their_sensors(signatures)
   claim network.lists_unheard(signatures.sensors, signatures.unheard_nodes())
 }
 
 // Sensors hear enough exactly when they miss the same nodes as all the sites.
 proof fn same_nodes_are_unheard(network: Network, signatures: Signatures, unheard: [Int]) {
-  require network.are_true(signatures), network.lists_unheard(network.sites, unheard)
+  require network.match_their_sensors(signatures), network.lists_unheard(network.sites, unheard)
   claim (signatures.unheard_nodes() == unheard) == network.hear_enough(signatures.sensors)
 
   unheard_nodes_are_listed(network, signatures)

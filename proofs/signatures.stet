@@ -3,7 +3,7 @@
 part of locating
 
 // Whether these are the signatures that their sensors give, and those are at permitted sites.
-spec fn Network.are_true(self, signatures: Signatures) -> Bool {
+spec fn Network.match_their_sensors(self, signatures: Signatures) -> Bool {
   @has_signatures(signatures.sensors, signatures) and is_subset(signatures.sensors, @sites)
 }
 

@@ -179,27 +179,9 @@ fn Network.score(self, site: Int, candidates: [Candidate], tolerance: Tolerance)
   proof ends_give_the_score(self, site, candidates, tolerance, earliest, latest)
   with_one_unheard = earliest.size * (candidates.size - earliest.size)
   Score {
-    pairs_told_apart: with_one_unheard + count_gaps(earliest, latest),
+    pairs_told_apart: with_one_unheard + count_disjoint_windows(earliest, latest),
     spread: total_difference(earliest) + total_difference(latest),
   }
-}
-
-// How many ways there are to take a window that closes before another opens.
-fn count_gaps(openings: [i128], closings: [i128]) -> Int {
-  proved require openings.size <= max_count, closings.size <= max_count
-  proved require closings.sorted((a, b) => a < b)
-  claim result == gap_count(openings, closings) and 0 <= result <= 1 << 60
-  claim never panics
-  claim terminates
-
-  var gaps = 0
-  for opening in openings {
-    closed = closings.partition_point(closing => closing < opening)
-    proof count_of_prefix(closings, closed, closing => closing < opening)
-    gaps += closed
-  }
-
-  gaps
 }
 
 // Adds up the difference between each pair of these times, which are in ascending order.

@@ -17,7 +17,7 @@ pub spec fn pair_count<T: Exact>(items: [T], test: fn(T, T) -> Bool) -> Int {
 fn count_differing_pairs(times: [Int]) -> PairCount {
   proved require times.size <= max_count
   proved require times.sorted((a, b) => a < b)
-  claim result == gap_count(times, times) and result <= times.size * max_count
+  claim result == disjoint_count(times, times) and result <= times.size * max_count
   claim never panics
   claim terminates
 
@@ -34,6 +34,24 @@ fn count_differing_pairs(times: [Int]) -> PairCount {
     spec current = times[at]
     proof count_of_prefix(times, smaller, time => time < current)
     pairs += smaller
+  }
+
+  pairs
+}
+
+// How many ways there are to take a window that closes before another opens.
+fn count_disjoint_windows(openings: [i128], closings: [i128]) -> Int {
+  proved require openings.size <= max_count, closings.size <= max_count
+  proved require closings.sorted((a, b) => a < b)
+  claim result == disjoint_count(openings, closings) and 0 <= result <= 1 << 60
+  claim never panics
+  claim terminates
+
+  var pairs = 0
+  for opening in openings {
+    closed = closings.partition_point(closing => closing < opening)
+    proof count_of_prefix(closings, closed, closing => closing < opening)
+    pairs += closed
   }
 
   pairs

@@ -17,7 +17,7 @@ type Round { signatures: read Signatures, group_sizes: List<Size>, tuning: Tunin
 // needed to hear all that can be heard. It goes on from the signatures that the installed sensors
 // give, and returns just the new picks.
 fn Network.pick_sensors(self, installed: Signatures, goal: Int, tuning: Tuning) -> List<Int> {
-  proved require @are_true(installed), @is_goal(installed.start, goal)
+  proved require @match_their_sensors(installed), @is_goal(installed.start, goal)
   claim is_subset(result, @sites)
     and @do_whole_job(installed.sensors + result, installed.start)
     and @are_greedy_after(installed.sensors, result, installed.start)
@@ -29,7 +29,7 @@ fn Network.pick_sensors(self, installed: Signatures, goal: Int, tuning: Tuning) 
   while signatures.distinct_count() < goal {
     invariant signatures.start == installed.start
       and signatures.sensors == installed.sensors + sensors
-      and @are_true(signatures)
+      and @match_their_sensors(signatures)
 
     // Each pick so far was the best, and nothing that's remembered is wrong.
     invariant @are_greedy_after(installed.sensors, sensors, installed.start)
@@ -53,7 +53,7 @@ fn Network.pick_sensors(self, installed: Signatures, goal: Int, tuning: Tuning) 
 // The lowest site that hears the nodes that no sensor does, if any site can. Those nodes look alike
 // to these sensors, and so to all the sites: one that hears the first of them hears them all.
 fn Network.site_for_unheard(self, signatures: Signatures) -> Int? {
-  proved require @are_true(signatures), @are_enough(signatures.sensors, signatures.start)
+  proved require @match_their_sensors(signatures), @are_enough(signatures.sensors, signatures.start)
   claim if result is some(pick) {
     @is_first_to_hear(signatures.sensors, pick) and @hear_enough(signatures.sensors + [pick])
   } else {
@@ -75,7 +75,7 @@ fn Network.best_pick(
   edit memories: List<SiteMemory>,
   tuning: Tuning,
 ) -> Int {
-  proved require @are_true(signatures), @memories_hold(memories, signatures)
+  proved require @match_their_sensors(signatures), @memories_hold(memories, signatures)
   proved require not @are_enough(signatures.sensors, signatures.start)
   claim @is_best_pick(signatures.sensors, signatures.start, result)
     and @memories_hold(memories, signatures)
@@ -109,7 +109,7 @@ fn Network.best_site(self, round: Round, edit memories: List<SiteMemory>) -> Int
   claim never panics
   claim terminates
 
-  // Each try scans all the bounds, which is several times as quick in a list of their own.
+  // Each try scans all the bounds, which is quicker in a list of their own.
   var bounds = bounds_of(memories), most_seen = 0
   for _ in 0..round.tuning.tries {
     invariant @memories_hold(memories, round.signatures) and bounds == bounds_of(memories)

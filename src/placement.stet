@@ -94,7 +94,7 @@ fn Network.without_redundant(
   unheard: [Int],
 ) -> List<Int> {
   proved require @is_goal(others.start, goal), @lists_unheard(@sites, unheard)
-  proved require @are_true(others), is_subset(sensors, @sites)
+  proved require @match_their_sensors(others), is_subset(sensors, @sites)
   proved require @do_whole_job(others.sensors + sensors, others.start)
   claim is_subset(result, sensors) and @do_whole_job(others.sensors + result, others.start)
   claim @are_all_needed(result, others.sensors, others.start)

@@ -163,8 +163,8 @@ fn wide_next_site(network: Network, event: Event, origins: [Int]) -> NextSite? {
     for at, one in arrivals {
       for other in arrivals[..at] {
         if one is some((one_first, one_last)) and other is some((other_first, other_last)) {
-          gap = max(one_first, other_first) - min(one_last, other_last)
-          if gap > i128(event.tolerance) * 2 { pairs += 1 }
+          separation = max(one_first, other_first) - min(one_last, other_last)
+          if separation > i128(event.tolerance) * 2 { pairs += 1 }
           spread += (one_first - other_first).abs() + (one_last - other_last).abs()
         } else if one != other {
           pairs += 1

@@ -5,7 +5,8 @@ part of locating
 // When the start is unknown, nodes that no sensor hears yet may need two sensors to tell them
 // apart, so that no site gains anything alone. This is the first of the two.
 fn Network.best_reference(self, signatures: Signatures) -> Int {
-  proved require @are_true(signatures), not @are_enough(signatures.sensors, signatures.start)
+  proved require @match_their_sensors(signatures),
+    not @are_enough(signatures.sensors, signatures.start)
   proved require every site in @sites { @split_count(signatures, site) == 0 }
   claim is_winner(@sites, result, site => @unheard_pairs_gained(signatures.sensors, site))
   claim never panics
@@ -34,7 +35,7 @@ fn Network.reference_gain(self, nodes: [Int], site: Int) -> PairCount {
   proof few_nodes_ascend(nodes, @node_count)
   var times: List<Int> = nodes.filter_map(node => @travel_time(node, site).map(time => Int(time)))
   prove times == nodes.filter_map(node => @plain_time(node, site))
-  proof apart_pairs_are_gaps(
+  proof apart_pairs_are_disjoint(
     nodes,
     node => @plain_time(node, site),
     node => @plain_time(node, site),
@@ -42,7 +43,7 @@ fn Network.reference_gain(self, nodes: [Int], site: Int) -> PairCount {
   )
   spec unsorted = times
   times.sort_by_int(time => time)
-  proof order_keeps_gap_count(times, times, unsorted, unsorted)
+  proof order_keeps_disjoint_count(times, times, unsorted, unsorted)
   with_one_unheard = times.size * (nodes.size - times.size)
   with_one_unheard + count_differing_pairs(times)
 }

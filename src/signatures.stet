@@ -11,7 +11,7 @@ pub type StartTime = known | unknown
 pub spec fn Network.look_alike(self, sensors: [Int], start: StartTime, a: Int, b: Int) -> Bool {
   match start {
     :known => every s in sensors { @time(a, s) == @time(b, s) }
-    :unknown => @are_heard_alike(sensors, a, b) and @have_same_gaps(sensors, a, b)
+    :unknown => @are_heard_alike(sensors, a, b) and @have_same_differences(sensors, a, b)
   }
 }
 
@@ -19,7 +19,7 @@ spec fn Network.are_heard_alike(self, sensors: [Int], a: Int, b: Int) -> Bool {
   every s in sensors { (@time(a, s) is none) == (@time(b, s) is none) }
 }
 
-spec fn Network.have_same_gaps(self, sensors: [Int], a: Int, b: Int) -> Bool {
+spec fn Network.have_same_differences(self, sensors: [Int], a: Int, b: Int) -> Bool {
   every s in sensors {
     every t in sensors {
       if @time(a, s) is some(a_to_s) and @time(a, t) is some(a_to_t) {
@@ -122,21 +122,24 @@ fn Signatures.new(node_count: Size, start: StartTime) -> Signatures {
 
 fn Network.signatures(self, sensors: [Int], start: StartTime) -> Signatures {
   proved require is_subset(sensors, @sites)
-  claim result.start == start and result.sensors == sensors and @are_true(result)
+  claim result.start == start and result.sensors == sensors and @match_their_sensors(result)
 
   Signatures.new(@node_count, start).with_sensors(self, sensors)
 }
 
 fn Signatures.with_sensors(self, network: Network, sensors: [Int]) -> Signatures {
-  proved require network.are_true(self), is_subset(sensors, network.sites)
-  claim result.start == @start and result.sensors == @sensors + sensors and network.are_true(result)
+  proved require network.match_their_sensors(self), is_subset(sensors, network.sites)
+  claim result.start == @start
+    and result.sensors == @sensors + sensors
+    and network.match_their_sensors(result)
   claim never panics
   claim terminates
 
   var signatures = copy self
   for at, sensor in sensors {
     // The signatures are right for the sensors so far.
-    invariant signatures.sensors == @sensors + sensors[..at] and network.are_true(signatures)
+    invariant signatures.sensors == @sensors + sensors[..at]
+      and network.match_their_sensors(signatures)
 
     spec before = signatures
     signatures = signatures.with_sensor(network, sensor)

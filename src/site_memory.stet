@@ -50,7 +50,9 @@ fn Network.allow_for_new_references(
   after: Signatures,
   edit memories: List<SiteMemory>,
 ) {
-  proved require @are_true(before), @sites.has(sensor), is_split_by(self, sensor, before, after)
+  proved require @match_their_sensors(before),
+    @sites.has(sensor),
+    is_split_by(self, sensor, before, after)
   proved require @memories_hold(memories, before)
   claim @memories_hold(memories, after)
   claim never panics

@@ -59,7 +59,7 @@ test "the stretches match a search of every position, even with a bad reading" (
 }
 
 // There may be too many positions to try, so this tries the true one and those at each boundary.
-test "the true place is kept, and each stretch ends just where the positions stop fitting" (
+test "the true place is found, and each stretch ends just where the positions stop fitting" (
   network_seed: u64,
   scale: Scale,
   event_seed: u64,
