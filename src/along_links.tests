@@ -1,16 +1,7 @@
 import random
 import ./plain
-import ./samples { Sample, burst, extreme_burst, heard, long_sample, sample, wide_sample }
-
-// README.md's four nodes.
-fn row() -> Network {
-  links = [
-    Link { from: 0, to: 1, time: 100 },
-    Link { from: 1, to: 2, time: 50 },
-    Link { from: 2, to: 3, time: 200 },
-  ]
-
-  Network.new(4, links, [0, 2, 3])
+import ./samples {
+  Sample, burst, complete, extreme_burst, heard, long_sample, reading_of, row, sample, wide_sample,
 }
 
 fn pipe(time: u32) -> Network { Network.new(2, [Link { from: 0, to: 1, time }], [0, 1]) }
@@ -132,8 +123,7 @@ test "the next site is the one for real nodes at the ends of the stretches" (
 test "locate may give one wrong node for a burst that's found along the links" {
   links = [Link { from: 0, to: 1, time: 100 }, Link { from: 0, to: 2, time: 300 }]
   network = Network.new(3, links, [0, 1, 2])
-  placement = network.place_sensors(:known)
-  expect placement.is_complete and placement.sensors == [0]
+  expect network.place_sensors(:known) == complete([0])
 
   // The burst is 100 along link 1.
   expect network.locate(heard([(0, 100)]), 5, 0) == Location { candidates: [1], next: none }
@@ -155,13 +145,11 @@ test "adding 1 to the tolerance covers an event between whole positions and star
   split = fine.split_at([(index, tenths)]).network()
   var rng = random.new(event_seed +% 1)
   (start, tolerance) = (rng.below(10), 1 + rng.below(2))
-  readings = given.sites.map(site => {
-    travel = split.travel_time(given.node_count, site)
-      else return Reading { site, arrival: :unreached }
+  readings = given.sites.map(site => reading_of(split, given.node_count, site, travel => {
     soonest = (start + travel).ceil_div(10) - tolerance
     latest = (start + travel) / 10 + tolerance
-    Reading { site, arrival: :at([soonest, latest][rng.below(2)]) }
-  })
+    [soonest, latest][rng.below(2)]
+  }))
 
   started_at: Int? = if rng.below(2) == 0 { (start + 5) / 10 } else { none }
   found = given.network().locate_along_links(readings, tolerance + 1, started_at)

@@ -1,6 +1,6 @@
 import random
 import ./plain
-import ./samples { Scale, even_links, nodes }
+import ./samples { Scale, nodes, star }
 
 test "a site's gain is the pairs that no longer look alike" (
   seed: u64,
@@ -25,7 +25,7 @@ test "a site's gain is the pairs that no longer look alike" (
 
 // The proof holds whichever clue counts as the usual one.
 test "a leaf of a star is its own only outlier, wherever it is in the group" {
-  star = Network.new(5, even_links([(0, 1), (0, 2), (0, 3), (0, 4)]), nodes(5))
+  network = star(5, nodes(5))
   leaf = each(1..5)
-  expect star.outliers(leaf, star.signatures([0], :known)) == [leaf]
+  expect network.outliers(leaf, network.signatures([0], :known)) == [leaf]
 }

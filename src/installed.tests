@@ -2,15 +2,8 @@
 import random
 import ../locating { Network, Placement, Reading, StartTime }
 import ./plain
-import ./samples { Scale, even_links, fork, large_sample, line, nodes, row, some_sites }
-
-// Node 0 has a link to each of the other four.
-fn star() -> Network {
-  Network.new(5, even_links([(0, 1), (0, 2), (0, 3), (0, 4)]), nodes(5))
-}
-
-fn complete(sensors: [Int]) -> Placement {
-  Placement { sensors, is_complete: true, indistinguishable: [], unheard: [] }
+import ./samples {
+  Scale, complete, even_links, fork, large_sample, line, nodes, row, some_sites, star,
 }
 
 test "the installed sensors come first, in ascending order and once each" {
@@ -25,9 +18,9 @@ test "an installed sensor does the job of the one that would have been picked" {
 }
 
 test "each installed leaf of a star saves a new one" {
-  expect star().place_sensors(:known) == complete([1, 2, 3])
-  expect star().place_more_sensors([4], :known) == complete([4, 1, 2])
-  expect star().place_more_sensors([4, 3], :known) == complete([3, 4, 1])
+  expect star(5, nodes(5)).place_sensors(:known) == complete([1, 2, 3])
+  expect star(5, nodes(5)).place_more_sensors([4], :known) == complete([4, 1, 2])
+  expect star(5, nodes(5)).place_more_sensors([4, 3], :known) == complete([3, 4, 1])
 }
 
 test "two sensors on a ring need a third only if the start is unknown" {
@@ -73,14 +66,14 @@ test "the lowest of several that aren't at sites is named, whatever their order"
 test "an installed sensor is left out if the new ones do its work" {
   expect row().place_more_sensors([2], :unknown) == complete([0, 3])
   expect line(5, nodes(5)).place_more_sensors([2], :unknown) == complete([0, 4])
-  expect star().place_more_sensors([0, 4], :known) == complete([4, 1, 2])
+  expect star(5, nodes(5)).place_more_sensors([0, 4], :known) == complete([4, 1, 2])
 }
 
 test "installed sensors that do each other's work are left out, lowest first" {
   expect row().place_more_sensors([3, 2, 0], :unknown) == complete([0, 3])
   expect row().place_more_sensors([3, 2, 0], :known) == complete([3])
   expect row().place_more_sensors([0, 3], :known) == complete([3])
-  expect star().place_more_sensors(nodes(5), :known) == complete([2, 3, 4])
+  expect star(5, nodes(5)).place_more_sensors(nodes(5), :known) == complete([2, 3, 4])
 }
 
 test "building on an installed sensor may ask for more new sites than a fresh placement" {

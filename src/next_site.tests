@@ -1,5 +1,7 @@
 import ./plain
-import ./samples { Scale, even_links, event, extreme_event, heard, line, nodes, sample }
+import ./samples {
+  Scale, even_links, event, extreme_event, heard, line, nodes, reading_of, sample, star,
+}
 
 test "the next site is on the side that the first sensor can't make out" {
   location = line(5, [2, 4]).locate(heard([(2, 10)]), 1, 0)
@@ -11,8 +13,8 @@ test "no site is suggested if none could help" {
   expect line(5, nodes(5)).locate(heard([(0, 10)]), 0, 0)
     == Location { candidates: [1], next: none }
   expect line(5, nodes(5)).locate(heard([(0, 15)]), 0, 0) == Location { candidates: [], next: none }
-  star = Network.new(4, even_links([(0, 1), (0, 2), (0, 3)]), [0, 1])
-  expect star.locate(heard([(1, 20)]), 0, 0) == Location { candidates: [2, 3], next: none }
+  expect star(4, [0, 1]).locate(heard([(1, 20)]), 0, 0)
+    == Location { candidates: [2, 3], next: none }
 }
 
 test "with an unknown start, a first reading is suggested even if no second one could follow" {
@@ -35,7 +37,7 @@ test "suggestions that aren't sure to help may visit every site, and rule out no
   for site in [1, 3, 4, 2] {
     expect network.locate(readings, 10, 0)
       == Location { candidates: [1, 2, 3], next: NextSite { site, pairs_told_apart: 0 } }
-    readings.append(heard([(site, 10 * (site - 2).abs())]))
+    readings.push(reading_of(network, 2, site, travel => travel))
   }
 
   expect network.locate(readings, 10, 0) == Location { candidates: [1, 2, 3], next: none }
@@ -57,11 +59,10 @@ test "following the suggestions learns as much as reading every site" (
 ) {
   network = sample(network_seed).network()
   seen = event(network, event_seed)
+  start = seen.started_at else 77
   everywhere = Map.of(network.sites, site => {
     error = site % (2 * seen.tolerance + 1) - seen.tolerance
-    time = network.travel_time(seen.origin, site)
-      else return (site, Reading { site, arrival: :unreached })
-    (site, Reading { site, arrival: :at((seen.started_at else 77) + time + error) })
+    (site, reading_of(network, seen.origin, site, travel => start + travel + error))
   })
 
   var readings = List<Reading>()
@@ -81,8 +82,7 @@ test "the next site is the same wherever the event is on the clock" {
 
 test "a site isn't credited for arrivals that are past the end of the clock" {
   // Nodes 1 and 2 are equally far from site 3, though the clock couldn't show either arrival.
-  star = Network.new(4, even_links([(0, 1), (0, 2), (0, 3)]), [0, 3])
-  location = star.locate(heard([(0, Int.max_value())]), 0, Int.max_value() - 10)
+  location = star(4, [0, 3]).locate(heard([(0, Int.max_value())]), 0, Int.max_value() - 10)
   expect location
     == Location { candidates: [1, 2, 3], next: NextSite { site: 3, pairs_told_apart: 2 } }
 }

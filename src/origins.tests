@@ -1,5 +1,5 @@
 import ./plain
-import ./samples { Scale, even_links, event, heard, line, nodes, sample }
+import ./samples { Scale, Slip, even_links, event, heard, line, nodes, reading_of, sample }
 
 test "a reading may be off by exactly the tolerance, and no more" {
   network = line(5, [0])
@@ -47,19 +47,13 @@ test "readings within the tolerance keep the true origin" (
   expect network.locate(seen.readings, seen.tolerance, seen.started_at).candidates.has(seen.origin)
 }
 
-type Slip = Int where -4 <= it <= 4
-
 test "the candidates match a plain search, even with a bad reading" (
   network_seed: u64,
   event_seed: u64,
   slip: Slip,
 ) {
   network = sample(network_seed).network()
-  var seen = event(network, event_seed)
-  if seen.readings.first()?.arrival is some(:at(time)) {
-    seen.readings[0].arrival = :at(time + slip)
-  }
-
+  seen = event(network, event_seed).spoiled(slip)
   location = network.locate(seen.readings, seen.tolerance, seen.started_at)
   expect location.candidates == plain.candidates(network, seen)
 }
@@ -72,15 +66,7 @@ test "exact readings from a placement leave only what's indistinguishable" (
   network = scale.sample(seed).network()
   placement = network.place_sensors(start)
   for origin in 0..network.node_count {
-    readings = placement.sensors.map(site => Reading {
-      site,
-      arrival: if network.travel_time(origin, site) is some(time) {
-        :at(500 + time)
-      } else {
-        :unreached
-      },
-    })
-
+    readings = placement.sensors.map(site => reading_of(network, origin, site, time => 500 + time))
     candidates = network.locate(readings, 0, if start is :known { 500 } else { none }).candidates
     expect candidates.has(origin)
     expect candidates == [origin] or placement.indistinguishable.has(candidates)

@@ -1,36 +1,28 @@
 import ./plain
-import ./samples { Scale, even_links, large_sample, line, nodes, sample, some_sites }
+import ./samples {
+  Scale, complete, even_links, large_sample, line, nodes, row, sample, some_sites, star,
+}
 
 test "a line needs one end with a known start, and both without" {
   network = line(6, nodes(6))
-  expect network.place_sensors(:known)
-    == Placement { sensors: [0], is_complete: true, indistinguishable: [], unheard: [] }
-  expect network.place_sensors(:unknown)
-    == Placement { sensors: [0, 5], is_complete: true, indistinguishable: [], unheard: [] }
+  expect network.place_sensors(:known) == complete([0])
+  expect network.place_sensors(:unknown) == complete([0, 5])
 }
 
 test "the README's four nodes need a sensor at each end" {
-  links = [
-    Link { from: 0, to: 1, time: 100 },
-    Link { from: 1, to: 2, time: 50 },
-    Link { from: 2, to: 3, time: 200 },
-  ]
-
-  expect Network.new(4, links, [0, 2, 3]).place_sensors(:unknown)
-    == Placement { sensors: [0, 3], is_complete: true, indistinguishable: [], unheard: [] }
+  expect row().place_sensors(:unknown) == complete([0, 3])
 }
 
 test "equal branches with no site are listed together" {
-  star = Network.new(5, even_links([(0, 1), (0, 2), (0, 3), (0, 4)]), [0, 1])
-  expect star.place_sensors(:known)
+  network = star(5, [0, 1])
+  expect network.place_sensors(:known)
     == Placement { sensors: [1], is_complete: false, indistinguishable: [[2, 3, 4]], unheard: [] }
-  expect star.place_sensors(:unknown).indistinguishable == [[0, 2, 3, 4]]
+  expect network.place_sensors(:unknown).indistinguishable == [[0, 2, 3, 4]]
 }
 
 test "each separate piece gets its own pair of sensors when the start is unknown" {
   network = Network.new(6, even_links([(0, 1), (1, 2), (3, 4), (4, 5)]), nodes(6))
-  placement = network.place_sensors(:unknown)
-  expect placement.is_complete and placement.sensors == [0, 2, 3, 5]
+  expect network.place_sensors(:unknown) == complete([0, 2, 3, 5])
 }
 
 test "with no sites, only a network of no nodes is complete" {
@@ -61,10 +53,8 @@ test "a leak at the end of a one-way line doesn't look like no leak at all" {
 test "a last pick hears what the others miss, and may make one of them redundant" {
   network = sewer(nodes(4))
   expect plain.picks(network, :known) == [2, 3]
-  expect network.place_sensors(:known)
-    == Placement { sensors: [3], is_complete: true, indistinguishable: [], unheard: [] }
-  expect network.place_sensors(:unknown)
-    == Placement { sensors: [1, 0, 2, 3], is_complete: true, indistinguishable: [], unheard: [] }
+  expect network.place_sensors(:known) == complete([3])
+  expect network.place_sensors(:unknown) == complete([1, 0, 2, 3])
 }
 
 test "the nodes below the last site are listed as unheard" {
@@ -77,8 +67,7 @@ test "the nodes below the last site are listed as unheard" {
 test "a sensor is kept if no other hears one of its nodes" {
   network = Network.new(3, even_links([(1, 2)]), nodes(3))
   expect plain.picks(network, :unknown) == [0, 1, 2]
-  expect network.place_sensors(:unknown)
-    == Placement { sensors: [0, 1, 2], is_complete: true, indistinguishable: [], unheard: [] }
+  expect network.place_sensors(:unknown) == complete([0, 1, 2])
 }
 
 test "the lowest site hears the last piece, even if it can't tell its nodes apart" {
@@ -88,8 +77,7 @@ test "the lowest site hears the last piece, even if it can't tell its nodes apar
 }
 
 test "a lone node still needs a sensor" {
-  expect Network.new(1, [], [0]).place_sensors(each(StartTime.all))
-    == Placement { sensors: [0], is_complete: true, indistinguishable: [], unheard: [] }
+  expect Network.new(1, [], [0]).place_sensors(each(StartTime.all)) == complete([0])
 }
 
 test "the sensors miss only what every site would, and nothing if they're complete" (

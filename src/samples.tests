@@ -1,6 +1,6 @@
-// Networks for the tests to share.
+// Networks, placements and readings for the tests to share.
 import random
-import ../locating { Link, Network, Place, Reading }
+import ../locating { Link, Network, Place, Placement, Reading }
 
 pub fn nodes(count: Size) -> List<Int> { List.filled_by(count, node => node) }
 
@@ -25,6 +25,11 @@ pub fn row(node_count: Size = 4) -> Network {
   Network.new(node_count, links, [0, 2, 3])
 }
 
+// Node 0 has a link of 10 to each of the others.
+pub fn star(count: Size, sites: [Int]) -> Network {
+  Network.new(count, even_links(List.filled_by(count - 1, at => (0, at + 1))), sites)
+}
+
 // One-way links from node 0 to each of the other two.
 pub fn fork() -> Network {
   links = [
@@ -33,6 +38,10 @@ pub fn fork() -> Network {
   ]
 
   Network.new(3, links, nodes(3))
+}
+
+pub fn complete(sensors: [Int]) -> Placement {
+  Placement { sensors, is_complete: true, indistinguishable: [], unheard: [] }
 }
 
 pub data Sample { node_count: Size, links: List<Link>, sites: List<Int> }
@@ -144,7 +153,26 @@ pub fn heard(arrivals: [(Int, Int)]) -> List<Reading> {
   arrivals.map(((site, time)) => Reading { site, arrival: :at(time) })
 }
 
+// What the site reads of an event at this origin. `shown` turns the travel time into the time that
+// the sensor shows, and isn't called if the signal never gets there.
+pub fn reading_of(network: Network, origin: Int, site: Int, shown: fn(Int) -> Int) -> Reading {
+  travel = network.travel_time(origin, site) else return Reading { site, arrival: :unreached }
+  Reading { site, arrival: :at(shown(travel)) }
+}
+
 pub data Event { origin: Int, readings: List<Reading>, tolerance: Int, started_at: Int? }
+
+pub type Slip = Int where -4 <= it <= 4
+
+// The same event, but its first reading is off by `slip` more, if the clock could show that.
+pub fn Event.spoiled(self, slip: Slip) -> Event {
+  var seen = copy self
+  if @readings.first()?.arrival is some(:at(time)) and time.checked_add(slip) is some(off) {
+    seen.readings[0].arrival = :at(off)
+  }
+
+  seen
+}
 
 // An event that starts within 5 of time 0, with readings that are within its tolerance.
 pub fn event(network: Network, seed: u64, at: Int? = none) -> Event {
@@ -154,11 +182,7 @@ pub fn event(network: Network, seed: u64, at: Int? = none) -> Event {
   for _ in 0..rng.below(5) {
     site = rng.choice(network.sites) else break
     error = rng.below(2 * tolerance + 1) - tolerance
-    travel = network.travel_time(origin, site)
-    readings.push(Reading {
-      site,
-      arrival: if travel is some(time) { :at(start + time + error) } else { :unreached },
-    })
+    readings.push(reading_of(network, origin, site, travel => start + travel + error))
   }
 
   Event { origin, readings, tolerance, started_at: if rng.below(2) == 0 { start } else { none } }
@@ -176,12 +200,12 @@ pub fn extreme_event(network: Network, seed: u64, at: Int? = none) -> Event {
     site = rng.choice(network.sites) else break
     size = max(tolerance - margin(edit rng), 0)
     error = [-size, 0, size][rng.below(3)]
-    if network.travel_time(origin, site) is some(travel) {
-      time = Int.of(i128(start) + travel + error) else continue
-      readings.push(Reading { site, arrival: :at(time) })
-    } else {
-      readings.push(Reading { site, arrival: :unreached })
+    offset = i128(start) + error
+    if network.travel_time(origin, site) is some(travel) and Int.of(offset + travel) is none {
+      continue
     }
+
+    readings.push(reading_of(network, origin, site, travel => Int(offset + travel)))
   }
 
   Event { origin, readings, tolerance, started_at: if rng.below(2) == 0 { start } else { none } }

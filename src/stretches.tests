@@ -1,5 +1,5 @@
 import ./plain
-import ./samples { Scale, burst, extreme_burst, heard, long_sample, nodes }
+import ./samples { Scale, Slip, burst, extreme_burst, heard, long_sample, nodes }
 
 test "readings that pull both ways can leave several stretches on one link" {
   // The ends of a long pipe are joined by a short way round, which has a sensor at each node.
@@ -34,8 +34,6 @@ test "a position is left out if its event would have begun before the clock did"
   expect network.locate_along_links(heard([(0, last)]), last, first).stretches.is_empty()
 }
 
-type Slip = Int where -4 <= it <= 4
-
 test "the stretches match a search of every position, even with a bad reading" (
   network_seed: u64,
   event_seed: u64,
@@ -44,12 +42,7 @@ test "the stretches match a search of every position, even with a bad reading" (
   given = long_sample(network_seed)
   network = given.network()
   for (_, exact) in [burst(given, event_seed), extreme_burst(given, event_seed)] {
-    var seen = copy exact
-    if seen.readings.first()?.arrival is some(:at(time)) and time.checked_add(slip) is some(off) {
-      seen.readings[0].arrival = :at(off)
-    }
-
-    for one in [exact, seen] {
+    for one in [exact, exact.spoiled(slip)] {
       location = network.locate_along_links(one.readings, one.tolerance, one.started_at)
       expect location.stretches == plain.stretches(given, one)
       expect location.candidates

@@ -1,12 +1,11 @@
 // README.md's way to check a placement against a tolerance.
 import ../demo/tolerance { is_pinned_down }
 import ../locating { Link, Network, Reading, StartTime }
-import ./samples { even_links, fork, heard, line, nodes, row, sample }
+import ./samples { complete, even_links, fork, heard, line, nodes, reading_of, row, sample }
 
 test "a complete placement may not pin down an origin, though its exact reading does" {
   network = line(3, nodes(3))
-  placement = network.place_sensors(:known)
-  expect placement.is_complete and placement.sensors == [0]
+  expect network.place_sensors(:known) == complete([0])
   expect network.locate(heard([(0, 10)]), 5, 0).candidates == [1]
   expect network.locate(heard([(0, 15)]), 5, 0).candidates == [1, 2]
   expect not is_pinned_down(network, [0], :known, 5, 1)
@@ -33,8 +32,7 @@ test "a node that no sensor hears fails the check, even if it's the only one" {
 test "an installed sensor that's left out may still help at a tolerance" {
   links = [Link { from: 0, to: 2, time: 1000 }, Link { from: 1, to: 2, time: 1001 }]
   network = Network.new(3, links, nodes(3))
-  placement = network.place_more_sensors([0, 2], :known)
-  expect placement.is_complete and placement.sensors == [2]
+  expect network.place_more_sensors([0, 2], :known) == complete([2])
   expect pinned_nodes(network, [0, 2], :known, 5) == [0, 1, 2]
   expect pinned_nodes(network, [2], :known, 5) == [2]
 }
@@ -52,11 +50,11 @@ fn all_readings(
   origin: Int,
 ) -> List<List<Reading>> {
   site = sensors.first() else return [[]]
-  var here: List<Reading> = [Reading { site, arrival: :unreached }]
-  if network.travel_time(origin, site) is some(time) {
-    here = heard(nodes(2 * tolerance + 1).map(step => (site, time - tolerance + step)))
-  }
+  var here = nodes(2 * tolerance + 1)
+    .map(step => reading_of(network, origin, site, time => time - tolerance + step))
 
+  // A site that's never reached has just the one reading.
+  here.dedup()
   all_readings(network, sensors[1..], tolerance, origin)
     .flat_map(rest => here.map(reading => rest + [reading]))
 }
