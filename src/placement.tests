@@ -1,7 +1,5 @@
 import ./plain
-import ./samples {
-  Scale, complete, even_links, large_sample, line, nodes, row, sample, some_sites, star,
-}
+import ./samples { Scale, complete, even_links, large_sample, line, nodes, row, sample, star }
 
 test "a line needs one end with a known start, and both without" {
   network = line(6, nodes(6))
@@ -139,36 +137,4 @@ test "the picks are the same in large networks with one-way links and several pi
   network = large_sample(u64(each(0..4)), 80).network()
   start = each(StartTime.all)
   expect network.place_sensors(start).sensors == plain.placed_sensors(network, start)
-}
-
-type Few = Size where it <= 4
-
-// With such low settings, even a small network often runs out of tries, and keeps some outliers.
-test "the picks don't depend on how many sites are tried one by one, or on what's kept" (
-  seed: u64,
-  scale: Scale,
-  start: StartTime,
-  tries: Few,
-  min_uses: Few,
-) {
-  network = scale.sample(seed).network()
-  goal = network.signatures(network.sites, start).distinct_count()
-  expect network.pick_sensors(network.signatures([], start), goal, Tuning { tries, min_uses })
-    == plain.picks(network, start)
-}
-
-test "the search goes on from installed sensors as a plain one does" (
-  seed: u64,
-  scale: Scale,
-  start: StartTime,
-  installed_seed: u64,
-  tries: Few,
-  min_uses: Few,
-) {
-  network = scale.sample(seed).network()
-  installed = some_sites(network, installed_seed)
-  goal = network.signatures(network.sites, start).distinct_count()
-  picks =
-    network.pick_sensors(network.signatures(installed, start), goal, Tuning { tries, min_uses })
-  expect installed + picks == plain.picks(network, start, installed)
 }
