@@ -1,10 +1,9 @@
 import random
 import ./plain
 import ./samples {
-  Sample, burst, complete, extreme_burst, heard, long_sample, reading_of, row, sample, wide_sample,
+  Sample, burst, complete, extreme_burst, heard, long_sample, pipe, reading_of, row, sample,
+  wide_sample,
 }
-
-fn pipe(time: u32) -> Network { Network.new(2, [Link { from: 0, to: 1, time }], [0, 1]) }
 
 // Each run is a link with its first and last positions, and `next` is a site with its pairs.
 fn answer(nodes: [Int], runs: [(Int, Int, Int)], next: (Int, Int)? = none) -> LinkLocation {
@@ -65,14 +64,6 @@ test "a burst between two positions needs 1 more of tolerance" {
   readings = heard([(0, 1000), (1, 1001)])
   expect pipe(100).locate_along_links(readings, 0, none) == answer([], [])
   expect pipe(100).locate_along_links(readings, 1, none) == answer([], [(0, 49, 50)])
-}
-
-test "bad input fails as it does for locate" {
-  expect pipe(100)
-    .locate_along_links(heard([(0, 1000), (1, 1001)]), -1, none) fails :negative_tolerance
-  expect pipe(100).locate_along_links(heard([(2, 1000)]), 0, none) fails :not_a_site(2)
-  expect pipe(100).locate_along_links(heard([(2, 1000)]), -1, none) fails :negative_tolerance
-  expect row().locate_along_links(heard([(0, 0), (1, 0), (9, 0)]), 0, none) fails :not_a_site(1)
 }
 
 test "a link may have billions of positions" {

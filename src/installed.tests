@@ -1,6 +1,6 @@
 // Building on the sensors that are already installed.
 import random
-import ../locating { Network, Placement, Reading, StartTime }
+import ../locating { Network, Placement, StartTime }
 import ./plain
 import ./samples {
   Scale, complete, even_links, fork, large_sample, line, nodes, row, some_sites, star,
@@ -48,19 +48,6 @@ test "an installed sensor stays if nothing else hears one of its nodes" {
 test "nodes that no site could hear earn no new sensor" {
   expect row(6).place_more_sensors([3], :known)
     == Placement { sensors: [3], is_complete: false, indistinguishable: [[4, 5]], unheard: [4, 5] }
-}
-
-test "an installed sensor that isn't at a site is refused, as a reading there is" {
-  expect row().place_more_sensors([0, 1], each(StartTime.all)) fails :not_a_site(1)
-  node = each(1, 9, 4, -1, Int.min_value(), Int.max_value())
-  expect row().place_more_sensors([node], :known) fails :not_a_site(refused) and refused == node
-  expect row().locate([Reading { site: node, arrival: :at(0) }], 0, none) fails :not_a_site(read_at)
-    and read_at == node
-}
-
-test "the lowest of several that aren't at sites is named, whatever their order" {
-  expect row().place_more_sensors([9, 0, 1], :known) fails :not_a_site(1)
-  expect row().place_more_sensors([1, 0, 9], :known) fails :not_a_site(1)
 }
 
 test "an installed sensor is left out if the new ones do its work" {

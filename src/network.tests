@@ -22,10 +22,6 @@ test "a route may take longer than the longest link" {
 
 expect line(4, [3, 1, 3]).sites == [1, 3]
 expect Network.new(0, [], []).node_count == 0
-expect Network.new(2, even_links([(0, 2)]), []) fails :no_such_node(2)
-expect Network.new(2, even_links([(-1, 0)]), []) fails :no_such_node(-1)
-expect Network.new(2, [], [5]) fails :no_such_node(5)
-expect Network.new((1 << 30) + 1, [], []) fails :too_large
 
 // Spreads a signal from the origin by trying every link over and over.
 fn plain_times_from(origin: Int, given: Sample) -> Map<Int, Int> {

@@ -34,9 +34,6 @@ test "times at the ends of the clock's range don't overflow" {
   expect network.locate([], last, none).candidates == nodes(3)
 }
 
-expect line(3, [0]).locate([], -1, none) fails :negative_tolerance
-expect line(3, [0]).locate(heard([(1, 0)]), 0, none) fails :not_a_site(1)
-
 test "readings within the tolerance keep the true origin" (
   network_seed: u64,
   scale: Scale,

@@ -14,6 +14,9 @@ pub fn line(count: Size, sites: [Int]) -> Network {
   Network.new(count, even_links(List.filled_by(count - 1, node => (node, node + 1))), sites)
 }
 
+// Two nodes that are both sites, and one link.
+pub fn pipe(time: u32) -> Network { Network.new(2, [Link { from: 0, to: 1, time }], [0, 1]) }
+
 // README.md's four nodes. Any others have no links and aren't sites.
 pub fn row(node_count: Size = 4) -> Network {
   links = [

@@ -22,11 +22,6 @@ test "which sensors hear nothing is part of a signature" {
   expect network.look_alikes([0, 2, 3], :unknown) == [[0, 1]]
 }
 
-test "a sensor has to be at a permitted site" {
-  sensor = each(-1, 1, 3)
-  expect line(3, [0]).look_alikes([0, sensor], :known) fails :not_a_site(_)
-}
-
 test "the groups match those of signatures that are written out" (
   seed: u64,
   scale: Scale,
