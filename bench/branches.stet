@@ -1,25 +1,24 @@
 // Checks that on mains with many branches, neither longer branches nor an installed sensor make
 // placing take more than twice as long. It's given the number of nodes to try them with.
 import locating { Network, StartTime }
-import ./limits { check, given_node_count }
+import ./limits { Timed, check, exit_code, given_node_count, timed }
 import ./mains { ring_main, town }
 
-type Timed { sensors: List<Int>, took: Duration }
-
-fn place(network: Network, start: StartTime, installed: [Int] = []) -> Timed {
-  began = Clock.monotonic()
-  placement = network.place_more_sensors(installed, start)
-  if not placement.is_complete { panic("the placement isn't complete") }
-  Timed { sensors: placement.sensors, took: Clock.monotonic() - began }
+fn place(network: Network, start: StartTime, installed: [Int] = []) -> Timed<List<Int>> {
+  timed(() => {
+    placement = network.place_more_sensors(installed, start)
+    if not placement.is_complete { panic("the placement isn't complete") }
+    placement.sensors
+  })
 }
 
 // Some limits leave only a tenth of a second to spare, which other work on the machine could use
 // up. Slow code is slow both times.
 fn with_second_try<E>(is_quick: fn() -> Bool fails E) -> Bool fails E { is_quick() or is_quick() }
 
-fn expect_sensors(placed: Timed, sensors: [Int]) {
-  if placed.sensors == sensors { return }
-  Log.line("placed {placed.sensors}")
+fn expect_sensors(placed: Timed<List<Int>>, sensors: [Int]) {
+  if placed.answer == sensors { return }
+  Log.line("placed {placed.answer}")
   panic("the sensors have changed")
 }
 
@@ -45,7 +44,7 @@ fn village_keeps_up() -> Bool {
   usual = place(network, :unknown)
   placed = place(network, :unknown, [5049])
   expect_sensors(placed, [5049, 5000] + every_20th(2519, 125) + [0, 2499, 49])
-  if usual.sensors.sorted() != placed.sensors.sorted() { panic("the two placements differ") }
+  if usual.answer.sorted() != placed.answer.sorted() { panic("the two placements differ") }
   check("town with a sensor in its village", placed.took, usual.took * 2)
 }
 
@@ -84,5 +83,5 @@ fn main() -> u8 {
     with_second_try(town_keeps_up),
     with_second_try(village_keeps_up),
   ] + Main.all.map(each => each.keeps_up_at_every_length(node_count))
-  if verdicts.has(false) { 1 } else { 0 }
+  exit_code(verdicts)
 }

@@ -1,7 +1,7 @@
 // Checks that looking along the links of a grid stays quick, however long they are. It's given the
 // number of nodes.
 import locating { Link, Network, Reading }
-import ./limits { check, given_node_count }
+import ./limits { check, exit_code, given_node_count, timed }
 import ./shapes { Shape }
 
 // The links take up to 100, so this makes them take up to 4 billion.
@@ -19,29 +19,24 @@ fn finds_burst_quickly(network: Network, reading_count: Size, tolerance: Int) ->
     Reading { site, arrival: :at(min(position + back, link.time - position + forward)) }
   })
 
-  began = Clock.monotonic()
-  stretches = network.locate_along_links(readings, tolerance, none).stretches
-  took = Clock.monotonic() - began
-  if not stretches.any(each => each.link == index and each.first <= position <= each.last) {
+  stretches = timed(() => network.locate_along_links(readings, tolerance, none).stretches)
+  if not stretches.answer.any(each => each.link == index and each.first <= position <= each.last) {
     panic("the burst was left out")
   }
 
   limit = 100us * network.node_count
-  check("{reading_count} readings, with a burst on a link of {link.time}", took, limit)
+  check("{reading_count} readings, with a burst on a link of {link.time}", stretches.took, limit)
 }
 
 // With no readings every place fits, which is the slowest case.
 fn keeps_up_with_locate(network: Network) -> Bool {
-  began = Clock.monotonic()
-  nodes = network.locate([], 3, none).candidates
-  located = Clock.monotonic()
-  location = network.locate_along_links([], 3, none)
-  took = Clock.monotonic() - located
-  if location.candidates != nodes or location.stretches.size != network.links.size {
+  nodes = timed(() => network.locate([], 3, none).candidates)
+  along = timed(() => network.locate_along_links([], 3, none))
+  if along.answer.candidates != nodes.answer or along.answer.stretches.size != network.links.size {
     panic("a place was left out")
   }
 
-  check("no readings", took, (located - began) * 10)
+  check("no readings", along.took, nodes.took * 10)
 }
 
 fn main() -> u8 {
@@ -56,5 +51,5 @@ fn main() -> u8 {
     keeps_up_with_locate(long_grid),
   ]
 
-  if verdicts.has(false) { 1 } else { 0 }
+  exit_code(verdicts)
 }

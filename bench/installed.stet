@@ -1,12 +1,13 @@
 // Checks that on every shape of network, building on installed sensors takes about as long as
 // placing them from nothing.
 import locating { Network, StartTime }
+import ./limits { check, exit_code, timed }
 import ./shapes { Shape }
 
 const node_count = 4000
 
-// The slowest case, a sewer with every site installed, takes about 140% as long.
-const most_percent = 200
+// The slowest case, a sewer with every site installed, takes about 1.4 times as long.
+const most_slowdown = 2
 
 // The lists of installed sites to try, given what a placement from nothing chose.
 fn trials(network: Network, chosen: [Int]) -> List<(Text, List<Int>)> {
@@ -20,33 +21,27 @@ fn trials(network: Network, chosen: [Int]) -> List<(Text, List<Int>)> {
 }
 
 fn keeps_up(shape: Shape, network: Network, start: StartTime) -> Bool {
-  var began = Clock.monotonic(), is_quick = true
-  afresh = network.place_sensors(start)
-  usual = Clock.monotonic() - began
-  for (what, installed) in trials(network, afresh.sensors) {
-    began = Clock.monotonic()
-    sensors = network.place_more_sensors(installed, start).sensors
-    percent = (Clock.monotonic() - began).micros() * 100 / usual.micros()
-    if network.look_alikes(sensors, start) != afresh.indistinguishable {
+  afresh = timed(() => network.place_sensors(start))
+  var verdicts = List<Bool>()
+  for (trial, installed) in trials(network, afresh.answer.sensors) {
+    more = timed(() => network.place_more_sensors(installed, start).sensors)
+    if network.look_alikes(more.answer, start) != afresh.answer.indistinguishable {
       panic("the sensors aren't enough")
     }
 
-    verdict = if percent <= most_percent { "ok" } else { "TOO SLOW" }
-    Console.print("{shape.name}, {start.name} start, {what}: {percent}% of {usual}, {verdict}")
-    if percent > most_percent { is_quick = false }
+    what = "{shape.name}, {start.name} start, {trial}"
+    verdicts.push(check(what, more.took, afresh.took * most_slowdown))
   }
 
-  is_quick
+  not verdicts.has(false)
 }
 
 fn main() -> u8 {
-  var is_slow = false
+  var verdicts = List<Bool>()
   for shape in Shape.all {
     network = shape.network(node_count)
-    for start in StartTime.all {
-      if not keeps_up(shape, network, start) { is_slow = true }
-    }
+    for start in StartTime.all { verdicts.push(keeps_up(shape, network, start)) }
   }
 
-  if is_slow { 1 } else { 0 }
+  exit_code(verdicts)
 }

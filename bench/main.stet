@@ -1,25 +1,23 @@
 // Times each call on a large network in which every node is a permitted site.
 import locating { StartTime }
+import ./limits { timed }
 import ./shapes { Shape }
 
 fn run(shape: Shape, node_count: Size) {
-  var began = Clock.monotonic()
-  network = shape.network(node_count)
-  Console.print("new: {Clock.monotonic() - began}")
+  built = timed(() => shape.network(node_count))
+  network = built.answer
+  Console.print("new: {built.took}")
 
   // With no readings every node is a candidate, which is the slowest case.
-  began = Clock.monotonic()
-  location = network.locate([], 3, none)
-  Console.print("locate: {location.candidates.size} candidates in {Clock.monotonic() - began}")
+  nodes = timed(() => network.locate([], 3, none).candidates)
+  Console.print("locate: {nodes.answer.size} candidates in {nodes.took}")
 
-  began = Clock.monotonic()
-  stretches = network.locate_along_links([], 3, none).stretches
-  Console.print("locate_along_links: {stretches.size} stretches in {Clock.monotonic() - began}")
+  stretches = timed(() => network.locate_along_links([], 3, none).stretches)
+  Console.print("locate_along_links: {stretches.answer.size} stretches in {stretches.took}")
 
   for start in StartTime.all {
-    began = Clock.monotonic()
-    sensors = network.place_sensors(start).sensors
-    Console.print("{start.name} start: {sensors.size} sensors in {Clock.monotonic() - began}")
+    sensors = timed(() => network.place_sensors(start).sensors)
+    Console.print("{start.name} start: {sensors.answer.size} sensors in {sensors.took}")
   }
 }
 

@@ -1,6 +1,7 @@
 // Checks that on every shape of network, placing sensors costs no more than a few dozen passes over
 // the table of travel times. Counting in passes keeps the limit the same on a slow machine.
-import locating { StartTime }
+import locating { Network, StartTime }
+import ./limits { check, exit_code, timed }
 import ./shapes { Shape }
 
 const node_count = 4000
@@ -9,23 +10,22 @@ const node_count = 4000
 // sensor takes more than this.
 const most_passes = 70
 
-fn main() -> u8 {
-  var is_slow = false
-  for shape in Shape.all {
-    network = shape.network(node_count)
-    for start in StartTime.all {
-      began = Clock.monotonic()
-      groups = network.look_alikes(network.sites, start)
-      passed = Clock.monotonic()
-      sensors = network.place_sensors(start).sensors
-      passes = (Clock.monotonic() - passed).micros() / (passed - began).micros()
-      if network.look_alikes(sensors, start) != groups { panic("the sensors aren't enough") }
-
-      verdict = if passes <= most_passes { "ok" } else { "TOO SLOW" }
-      Console.print("{shape.name}, {start.name} start: {passes} passes, {verdict}")
-      if passes > most_passes { is_slow = true }
-    }
+fn keeps_up(shape: Shape, network: Network, start: StartTime) -> Bool {
+  one_pass = timed(() => network.look_alikes(network.sites, start))
+  placed = timed(() => network.place_sensors(start).sensors)
+  if network.look_alikes(placed.answer, start) != one_pass.answer {
+    panic("the sensors aren't enough")
   }
 
-  if is_slow { 1 } else { 0 }
+  check("{shape.name}, {start.name} start", placed.took, one_pass.took * most_passes)
+}
+
+fn main() -> u8 {
+  var verdicts = List<Bool>()
+  for shape in Shape.all {
+    network = shape.network(node_count)
+    for start in StartTime.all { verdicts.push(keeps_up(shape, network, start)) }
+  }
+
+  exit_code(verdicts)
 }
