@@ -4,9 +4,15 @@ import locating { Network, StartTime }
 import ./limits { Timed, check, exit_code, given_node_count, timed }
 import ./mains { ring_main, town }
 
+// With nothing installed, this is `place_sensors`.
 fn place(network: Network, start: StartTime, installed: [Int] = []) -> Timed<List<Int>> {
   timed(() => {
-    placement = network.place_more_sensors(installed, start)
+    placement = if installed.is_empty() {
+      network.place_sensors(start)
+    } else {
+      network.place_more_sensors(installed, start)
+    }
+
     if not placement.is_complete { panic("the placement isn't complete") }
     placement.sensors
   })
@@ -48,9 +54,9 @@ fn village_keeps_up() -> Bool {
   check("town with a sensor in its village", placed.took, usual.took * 2)
 }
 
-type Main = ring_main | town | town_with_village
+type Layout = ring_main | town | town_with_village
 
-fn Main.network(self, node_count: Size, length: Size) -> Network {
+fn Layout.network(self, node_count: Size, length: Size) -> Network {
   match self {
     :ring_main => ring_main(node_count * 3 / 10, node_count * 7 / 10 / length, length)
     :town => town((node_count / 2).isqrt(), length)
@@ -58,12 +64,16 @@ fn Main.network(self, node_count: Size, length: Size) -> Network {
   }
 }
 
+// The longest branches grow with the network, so that at any size one check has only a few. Half of
+// a town's nodes are in its branches, and these are long enough to leave it about seven.
+fn longest_branch(node_count: Size) -> Size { node_count / 2 / 7 }
+
 // Each is compared with branches of 10, and then with the same network's last node installed.
-fn Main.keeps_up_at_every_length(self, node_count: Size) -> Bool {
+fn Layout.keeps_up_at_every_length(self, node_count: Size) -> Bool {
   start: StartTime = if self is :ring_main { :known } else { :unknown }
   usual = place(@network(node_count, 10), start)
   var verdicts = List<Bool>()
-  for length in [6, 17, 20, 35, 70, 150, node_count / 14] {
+  for length in [6, 17, 20, 35, 70, 150, longest_branch(node_count)] {
     network = @network(node_count, length)
     what = "{@name}, branches of {length}"
     verdicts.push(with_second_try(() => {
@@ -82,6 +92,6 @@ fn main() -> u8 {
     with_second_try(ring_main_keeps_up),
     with_second_try(town_keeps_up),
     with_second_try(village_keeps_up),
-  ] + Main.all.map(each => each.keeps_up_at_every_length(node_count))
+  ] + Layout.all.map(layout => layout.keeps_up_at_every_length(node_count))
   exit_code(verdicts)
 }
