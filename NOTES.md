@@ -20,13 +20,12 @@
 - A permitted site that's listed twice counts once.
 
 **Placing sensors**
-- Between equally good sites, the one with the lowest number wins. That goes for a reference sensor and for a suggestion too.
-- When no single site tells any more nodes apart, as at the first pick with an unknown start, a reference sensor is picked. It's at the site that would best tell apart the nodes that no sensor hears yet if the start were known.
+- When no single site tells any more nodes apart, as at the first pick with an unknown start, a reference sensor is picked. It's at the site that would best tell apart the nodes that no sensor hears yet if the start were known, and the lowest in a tie.
 - Redundant new picks are dropped in the order in which they were picked, while every installed sensor still counts.
 
 **Locating an event**
 - A site may have several readings, and a candidate has to fit them all.
-- Among sites that are sure to tell apart equally many pairs, the one where the candidates' readings differ most is suggested.
+- Among sites that are sure to tell apart equally many pairs, the one where the candidates' readings differ most is suggested, and then the lowest.
 - A suggestion looks only one reading ahead. With an unknown start, a first reading is suggested even if no second one could make use of it.
 - A stretch of one position counts as one candidate, and a longer one as two, so a single long stretch can earn a suggestion.
 - When sites are compared, an arrival that would be past the end of Int's range counts like any other.
