@@ -224,6 +224,8 @@ proof fn hearing_enough_misses_nothing(
 
   // The placement's claims are about travel times, and this one is about the user's links.
   heard_means_a_route(network, links, origin, network.sites)
+
+  // That goes for the sensors as well as for the sites.
   heard_means_a_route(network, links, origin, placement.sensors)
 }
 

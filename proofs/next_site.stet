@@ -114,6 +114,8 @@ proof fn ends_give_the_score(
     each => network.last_reading(site, tolerance, each),
     (a, b) => network.have_no_overlap(site, tolerance, a, b),
   )
+
+  // Sorting the ends doesn't change how many windows are disjoint.
   order_keeps_disjoint_count(earliest, latest, firsts, lasts)
   if pairs == 0 and are_all_equal(earliest) and are_all_equal(latest) {
     equal_ends_are_one_window(network, site, candidates, tolerance)

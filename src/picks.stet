@@ -113,6 +113,8 @@ fn Network.best_site(self, round: Round, edit memories: List<SiteMemory>) -> Int
   var bounds = bounds_of(memories), most_seen = 0
   for _ in 0..round.tuning.tries {
     invariant @memories_hold(memories, round.signatures) and bounds == bounds_of(memories)
+
+    // So a site whose bound is below `most_seen` can't be the best.
     invariant @is_some_gain(round.signatures, most_seen)
 
     leader = try find_leader(bounds)
